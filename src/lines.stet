@@ -1,0 +1,20 @@
+// What session files and logs have in common: lines, comments and errors that point at a line.
+
+// A mistake in a file. It has no line if it's about the file as a whole.
+pub data Mistake { line: Int? = none, message: Text }
+
+// A line without its comment. The first line's number is 1.
+pub data Line { number: Int, text: Str }
+
+pub fn Line.mistake(self, take message: Text) -> Mistake { Mistake { line: @number, message } }
+
+// Returns the lines that hold more than a comment.
+pub fn split(file: Str) -> List<Line> {
+  var found = List<Line>()
+  for index, line in file.trim_prefix("\u{feff}").lines() {
+    (text, _) = line.cut('#')
+    if not text.is_blank() { found.push(Line { number: index + 1, text: text.trim() }) }
+  }
+
+  found
+}

@@ -1,0 +1,99 @@
+// A session: its steps, which of them have to come first, and which can't affect each other.
+import bitset { BitSet }
+
+// A step is known by its place. A lane is a list of steps that happen in a fixed order: either one
+// user's steps, or a single arrival that isn't tied to any user's order.
+pub data Step { lane: Size, position: Size }
+
+pub data StepInfo {
+  name: Text,
+  id: Size,                            // Stands for this step in the others' `independent`.
+  senders: List<Step> = [],            // The steps whose messages arrive at this one.
+  independent: BitSet = BitSet.new(),  // A pair only needs to be listed at one of its two steps.
+}
+
+pub data Session { lanes: List<List<StepInfo>> }
+
+pub fn Session.has_step(self, step: Step) -> Bool {
+  step.lane < @lanes.size and step.position < @lanes[step.lane].size
+}
+
+pub fn Session.info(self, step: Step) -> read StepInfo {
+  require @has_step(step)
+
+  @lanes[step.lane][step.position]
+}
+
+pub fn Session.step_count(self) -> Int { @lanes.sum(lane => lane.size) }
+
+// Returns true if the two steps may trade places when they're neighbors. A pair that's declared
+// independent still can't if that would reorder a user's steps or deliver a message early.
+pub fn Session.can_swap(self, a: Step, b: Step) -> Bool {
+  if a.lane == b.lane or not @has_step(a) or not @has_step(b) { return false }
+  first = @info(a)
+  second = @info(b)
+  is_declared = first.independent.has(second.id) or second.independent.has(first.id)
+  is_declared and not first.senders.has(b) and not second.senders.has(a)
+}
+
+// Returns the progress before any step. Progress is how many steps of each lane have happened.
+pub fn Session.no_progress(self) -> List<Int> { List.filled(@lanes.size, 0) }
+
+pub fn is_done(progress: [Int], step: Step) -> Bool {
+  step.lane < progress.size and step.position < progress[step.lane]
+}
+
+// Returns the lane's first step that hasn't happened, or none if they all have.
+pub fn Session.next_step(self, progress: [Int], lane: Size) -> Step? {
+  position = progress[lane]
+  if position < @lanes[lane].size { Step { lane, position } } else { none }
+}
+
+// Returns a step that has to send a message before this one can happen, and hasn't yet.
+pub fn Session.missing_sender(self, progress: [Int], step: Step) -> Step? {
+  for sender in @info(step).senders {
+    if not is_done(progress, sender) { return sender }
+  }
+
+  none
+}
+
+// Returns the steps that could happen next, in the order of their lanes.
+pub fn Session.ready_steps(self, progress: [Int]) -> List<Step> {
+  var ready = List<Step>()
+  for lane in 0..@lanes.size {
+    step = @next_step(progress, lane) else continue
+    if @missing_sender(progress, step) is none { ready.push(step) }
+  }
+
+  ready
+}
+
+// Returns steps that each wait for the next, while the last waits for the first. That's none if
+// the session can run to its end.
+pub fn Session.deadlock(self) -> List<Step>? {
+  var progress = @no_progress()
+  loop {
+    ready = @ready_steps(progress)
+    if ready.is_empty() { break }
+    for step in ready { progress[step.lane] += 1 }
+  }
+
+  var stuck_lane: Size? = none
+  for lane in reverse 0..@lanes.size {
+    if @next_step(progress, lane) is not none { stuck_lane = lane }
+  }
+
+  // Every unfinished lane waits for a message from an unfinished lane, so this walk comes round.
+  var lane = try stuck_lane, walk = List<Step>()
+  loop {
+    step = @next_step(progress, lane) else panic("a lane that owes a message isn't finished")
+    if walk.find(step) is some(start) { return copy walk[start..] }
+    walk.push(step)
+    sender = @missing_sender(progress, step) else panic("a step that isn't ready lacks a message")
+    if sender.position != progress[sender.lane] { walk.push(sender) }
+    lane = sender.lane
+  }
+}
+
+pub fn Session.names(self, steps: [Step]) -> List<Str> { steps.map(step => @info(step).name[..]) }

@@ -1,0 +1,160 @@
+// Reads a session file. README.md describes the format.
+import bitset { BitSet }
+import ./lines { Line, Mistake }
+import ./session { Session, Step, StepInfo }
+
+type Meaning = user(lane: Size) | step(Step)
+
+// The session as far as it has been read.
+type Draft {
+  session: Session = Session { lanes: [] },
+  names: Map<Text, Meaning> = Map(),
+  arrivals: List<(Step, Int)> = [],  // Each step of an `arrivals` line, with that line's number.
+}
+
+pub fn parse(file: Str) -> Session {
+  var draft = Draft {}
+  statements = lines.split(file)
+
+  // Names are declared first, so that the lines may come in any order.
+  for line in statements {
+    match keyword_and_rest(line) {
+      ("user", rest) => draft.add_user(line, rest)
+      ("arrivals", rest) => draft.add_arrivals(line, rest)
+      ("message" | "independent", _) => {}
+      else => fail line.mistake("expected user, arrivals, message or independent")
+    }
+  }
+
+  for line in statements {
+    (keyword, rest) = keyword_and_rest(line)
+    if keyword == "message" { draft.add_message(line, rest) }
+    if keyword == "independent" { draft.add_independence(line, rest) }
+  }
+
+  draft.finish()
+}
+
+const keyword_end = ascii_set(" \t:")
+
+fn keyword_and_rest(line: Line) -> (Str, Str) {
+  end = line.text.find_in(keyword_end) else line.text.size
+  (line.text[..end], line.text[end..])
+}
+
+fn is_name(word: Str) -> Bool {
+  not word.contains("->")
+    and word.chars.all(c => c is not ':' | '|' | ',' and not c.is_unsafe_to_print())
+}
+
+fn Draft.declare(edit self, line: Line, name: Str, meaning: Meaning) {
+  if not is_name(name) {
+    fail line.mistake("'{name}' can't be a name: it has : | , -> or a control character")
+  }
+
+  if @names.has(name) { fail line.mistake("the name '{name}' is used twice") }
+  @names[name] = meaning
+}
+
+// Adds a lane of new steps, and returns its number.
+fn Draft.add_lane(edit self, line: Line, names: [Str]) -> Size {
+  lane = @session.lanes.size
+  var steps = List<StepInfo>()
+  for position, name in names {
+    @declare(line, name, :step(Step { lane, position }))
+    steps.push(StepInfo { name, id: @names.size })
+  }
+
+  @session.lanes.push(steps)
+  lane
+}
+
+fn Draft.add_user(edit self, line: Line, rest: Str) {
+  (head, tail) = rest.cut(':')
+  ([name], some(steps)) =
+    (head.words().list(), tail) else fail line.mistake("expected 'user NAME: STEP...'")
+
+  lane = @add_lane(line, steps.words().list())
+  @declare(line, name, :user(lane))
+}
+
+fn Draft.add_arrivals(edit self, line: Line, rest: Str) {
+  names = rest.trim().strip_prefix(":") else fail line.mistake("expected 'arrivals: STEP...'")
+  for name in names.words() {
+    lane = @add_lane(line, [name])
+    @arrivals.push((Step { lane, position: 0 }, line.number))
+  }
+}
+
+fn Draft.meaning(self, line: Line, name: Str) -> Meaning {
+  @names.get(name) else fail line.mistake("no step or user is named '{name}'")
+}
+
+fn Draft.step_named(self, line: Line, name: Str) -> Step {
+  :step(step) = @meaning(line, name) else fail line.mistake("'{name}' is a user, not a step")
+  step
+}
+
+fn Draft.add_message(edit self, line: Line, rest: Str) {
+  sides = rest.split_text("->").map(side => side.words().list())
+  if sides.size != 2 or sides[0].size != 1 or sides[1].is_empty() {
+    fail line.mistake("expected 'message STEP -> STEP...'")
+  }
+
+  sender = @step_named(line, sides[0][0])
+  for name in sides[1] {
+    arrival = @step_named(line, name)
+    @session.lanes[arrival.lane][arrival.position].senders.push_unique(sender)
+  }
+}
+
+// Returns the steps on one side of an `independent` line, where a user stands for all their steps.
+fn Draft.steps_in(self, line: Line, side: Str) -> List<Step> {
+  var steps = List<Step>()
+  for name in side.words() {
+    match @meaning(line, name) {
+      :step(step) => steps.push(step)
+      :user(lane) => for position in 0..@session.lanes[lane].size {
+        steps.push(Step { lane, position })
+      }
+    }
+  }
+
+  steps
+}
+
+fn Draft.add_independence(edit self, line: Line, rest: Str) {
+  sides = rest.split('|').list()
+  if sides.size < 2 or sides.any(side => side.is_blank()) {
+    fail line.mistake("expected 'independent STEP... | STEP...'")
+  }
+
+  var earlier_sides = BitSet.new()
+  for side in sides {
+    steps = @steps_in(line, side)
+    for step in steps {
+      @session.lanes[step.lane][step.position].independent.add_all(earlier_sides)
+    }
+
+    for step in steps { earlier_sides.add(@session.info(step).id) }
+  }
+}
+
+fn Draft.finish(take self) -> Session {
+  if @session.step_count() == 0 { fail Mistake { message: "the session has no steps" } }
+
+  // If a forgotten `message` line went unnoticed, the arrival could come before it was sent.
+  for (step, line) in @arrivals {
+    arrival = @session.info(step)
+    if arrival.senders.is_empty() {
+      fail Mistake { line, message: "no message arrives at '{arrival.name}'" }
+    }
+  }
+
+  if @session.deadlock() is some(cycle) {
+    chain = @session.names(cycle + [cycle[0]]).join(", which waits for ")
+    fail Mistake { message: "no schedule can finish, because it needs {chain}" }
+  }
+
+  @session
+}

@@ -1,0 +1,82 @@
+// Returns what's wrong with a file, after the number of its line.
+fn complaint(file: Str) -> Text {
+  _ = parse(file) catch mistake {
+    return if mistake.line is some(line) { "{line}: {mistake.message}" } else { mistake.message }
+  }
+
+  "accepted"
+}
+
+// Lists each pair of steps that can swap, in the order that the steps were declared.
+fn swaps(file: Str) -> Text {
+  session = parse(file)
+  var steps = List<Step>(), pairs = List<Text>()
+  for lane, infos in session.lanes {
+    for position in 0..infos.size { steps.push(Step { lane, position }) }
+  }
+
+  for at, a in steps {
+    for b in steps[at..] {
+      expect session.can_swap(a, b) == session.can_swap(b, a)
+      if session.can_swap(a, b) { pairs.push(session.names([a, b]).join("/")) }
+    }
+  }
+
+  pairs.join(" ")
+}
+
+test "a user is one lane, and each arrival is a lane of its own" {
+  session = parse("message a -> x y\nuser ann: a b\narrivals: x y\nmessage b->y\n")
+  expect session.lanes.map(lane => lane.map(step => step.name).join(" ")) == ["a b", "x", "y"]
+  expect session.names(session.lanes[1][0].senders) == ["a"]
+  expect session.names(session.lanes[2][0].senders) == ["a", "b"]
+}
+
+test "comments, blank lines, tabs, CR LF and a byte-order mark are ignored" {
+  session = parse("\u{feff}# a session\r\n\r\n  user\tzoë :\té1 é2 # é3\r\nuser idle:")
+  expect session.lanes.map(lane => lane.map(step => step.name).join(" ")) == ["é1 é2", ""]
+}
+
+test swaps {
+  "user p: a b\nuser q: c d"                                  => ""
+  "user p: a b\nuser q: c d\nindependent d | a"               => "a/d"
+  "user p: a b\nuser q: c d\nindependent p | c"               => "a/c b/c"
+  "user p: a\nuser q: b\nuser r: c\nindependent a | b | c"    => "a/b a/c b/c"
+  "user p: a\nuser q: b\nuser r: c\nindependent a b | c"      => "a/c b/c"
+  "user p: a\nuser q: b\nuser r: c\nindependent a|b\nindependent b|c" => "a/b b/c"
+  "user p: a b\nindependent p | p"                            => ""
+  "user p: a b\nuser q: c\nmessage a -> c\nindependent p | q" => "b/c"
+}
+
+test complaint {
+  "# nothing\nuser p:"               => "the session has no steps"
+  "\nusers p: a"                     => "2: expected user, arrivals, message or independent"
+  "user p a"                         => "1: expected 'user NAME: STEP...'"
+  "user: a"                          => "1: expected 'user NAME: STEP...'"
+  "user p q: a"                      => "1: expected 'user NAME: STEP...'"
+  "arrivals x"                       => "1: expected 'arrivals: STEP...'"
+  "user p: a a"                      => "1: the name 'a' is used twice"
+  "user p: a\nuser p: b"             => "2: the name 'p' is used twice"
+  "user p: p"                        => "1: the name 'p' is used twice"
+  "user p: a, b"                     => "1: 'a,' can't be a name: it has : | , -> or a control character"
+  "user p: a->b"                     => "1: 'a->b' can't be a name: it has : | , -> or a control character"
+  "user p: a b\nmessage a b"         => "2: expected 'message STEP -> STEP...'"
+  "user p: a b\nmessage a ->"        => "2: expected 'message STEP -> STEP...'"
+  "user p: a b\nmessage a b -> b"    => "2: expected 'message STEP -> STEP...'"
+  "user p: a b\nmessage a -> b -> b" => "2: expected 'message STEP -> STEP...'"
+  "user p: a\nmessage a -> z"        => "2: no step or user is named 'z'"
+  "user p: a\nmessage a -> p"        => "2: 'p' is a user, not a step"
+  "user p: a b\nindependent a b"     => "2: expected 'independent STEP... | STEP...'"
+  "user p: a b\nindependent a |"     => "2: expected 'independent STEP... | STEP...'"
+  "user p: a\nindependent a | z"     => "2: no step or user is named 'z'"
+  "user p: a\narrivals: x"           => "2: no message arrives at 'x'"
+}
+
+test "a deadlock is refused, and the message names only the steps in the circle" {
+  start = "no schedule can finish, because it needs "
+  expect complaint("user p: a\nmessage a -> a") == start + "a, which waits for a"
+  expect complaint("user p: a b\nmessage b -> a")
+    == start + "a, which waits for b, which waits for a"
+  expect complaint("user o: z\nuser p: a\nuser q: b\nmessage a -> b z\nmessage b -> a")
+    == start + "a, which waits for b, which waits for a"
+}
