@@ -36,11 +36,23 @@ pub fn Session.can_swap(self, a: Step, b: Step) -> Bool {
   is_declared and not first.senders.has(b) and not second.senders.has(a)
 }
 
+pub fn Session.without_independence(take self) -> Session {
+  for edit lane in @lanes {
+    for edit step in lane { step.independent = BitSet.new() }
+  }
+
+  self
+}
+
 // Returns the progress before any step. Progress is how many steps of each lane have happened.
 pub fn Session.no_progress(self) -> List<Int> { List.filled(@lanes.size, 0) }
 
 pub fn is_done(progress: [Int], step: Step) -> Bool {
   step.lane < progress.size and step.position < progress[step.lane]
+}
+
+pub fn Session.is_finished(self, progress: [Int]) -> Bool {
+  every lane in 0..@lanes.size { progress[lane] == @lanes[lane].size }
 }
 
 // Returns the lane's first step that hasn't happened, or none if they all have.

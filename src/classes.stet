@@ -1,0 +1,50 @@
+// Counts the classes of a session's schedules. A class is all the schedules that swaps of
+// independent neighbors connect.
+import big { Nat }
+import ./search { Branch, State }
+import ./session { Session }
+
+// `counts` has the number of finished paths below each state that the search can reach.
+pub type Classes { pub readonly session: Session, counts: Map<State, Nat> }
+
+// A state whose count is being added up. `total` covers the branches before `next`.
+type Frame { state: State, branches: List<Branch>, next: Size, total: Nat }
+
+fn Frame.new(session: Session, take state: State) -> Frame {
+  branches = search.branches(session, state)
+  total = Nat.from_u64(if session.is_finished(state.progress) { 1 } else { 0 })
+  Frame { state, branches, next: 0, total }
+}
+
+// Visits each state once. It keeps its own stack, since a session may be too long to recurse over.
+pub fn Classes.new(take session: Session) -> Classes {
+  var counts = Map<State, Nat>()
+  var stack: List<Frame> = [Frame(session, search.start(session))]
+  while stack.pop() is some(popped) {
+    var frame = take popped
+    while frame.next < frame.branches.size {
+      count = counts.get(frame.branches[frame.next].state) else break
+      frame.total = frame.total.add(count)
+      frame.next += 1
+    }
+
+    if frame.next == frame.branches.size {
+      counts[frame.state] = frame.total
+    } else {
+      uncounted = Frame(session, frame.branches[frame.next].state)
+      stack.push(frame)
+      stack.push(uncounted)
+    }
+  }
+
+  Classes { session, counts }
+}
+
+fn Classes.count_below(self, state: State) -> read Nat {
+  @counts.get(state) else panic("every state that the search can reach has been counted")
+}
+
+pub fn Classes.count(self) -> Nat { @count_below(search.start(@session)) }
+
+// Returns the number of legal schedules. If nothing may swap, each is a class of its own.
+pub fn count_schedules(session: Session) -> Nat { Classes(session.without_independence()).count() }
