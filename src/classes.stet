@@ -1,8 +1,9 @@
-// Counts the classes of a session's schedules. A class is all the schedules that swaps of
-// independent neighbors connect.
+// Counts and numbers the classes of a session's schedules. A class is all the schedules that swaps
+// of independent neighbors connect. Each is one path of the search tree, and the paths are numbered
+// from left to right, starting at 1.
 import big { Nat }
 import ./search { Branch, State }
-import ./session { Session }
+import ./session { Session, Step }
 
 // `counts` has the number of finished paths below each state that the search can reach.
 pub type Classes { pub readonly session: Session, counts: Map<State, Nat> }
@@ -45,6 +46,39 @@ fn Classes.count_below(self, state: State) -> read Nat {
 }
 
 pub fn Classes.count(self) -> Nat { @count_below(search.start(@session)) }
+
+pub fn Classes.has_number(self, number: Nat) -> Bool {
+  not number.is_zero() and number.compare(@count()) <= 0
+}
+
+// Returns the schedule that stands for a class.
+pub fn Classes.representative(self, number: Nat) -> List<Step> {
+  require @has_number(number)
+
+  var schedule = List<Step>(), state = search.start(@session), number_below = copy number
+  while not @session.is_finished(state.progress) {
+    (branch, number_in_branch) = @branch_with(state, number_below)
+    schedule.push(branch.step)
+    state = branch.state
+    number_below = number_in_branch
+  }
+
+  schedule
+}
+
+// Finds the branch that has this number among a state's paths, and the path's number within it.
+fn Classes.branch_with(self, state: State, take number: Nat) -> (Branch, Nat) {
+  for branch in take search.branches(@session, state) {
+    beyond = number.checked_sub(@count_below(branch.state))
+    if beyond is some(rest) and not rest.is_zero() {
+      number = rest
+    } else {
+      return (branch, number)
+    }
+  }
+
+  panic("a state's count is the sum of its branches' counts")
+}
 
 // Returns the number of legal schedules. If nothing may swap, each is a class of its own.
 pub fn count_schedules(session: Session) -> Nat { Classes(session.without_independence()).count() }

@@ -34,3 +34,27 @@ test "both counts match the model's" (seed: u64) {
   world = World(seed)
   expect counts(world.file()) == "{world.schedules().size} {world.classes().size}"
 }
+
+fn nat(number: Int) -> Nat { Nat.from_u64(u64(number)) }
+
+fn shown(classes: Classes, number: Nat) -> Text {
+  classes.session.names(classes.representative(number)).join(" ")
+}
+
+test "each of the model's classes has exactly one representative" (seed: u64) {
+  world = World(seed)
+  classes = Classes(session_file.parse(world.file()))
+  expected = world.classes()
+  representatives = Set.of(List.filled_by(expected.size, at => shown(classes, nat(at + 1))))
+  for class in expected {
+    expect class.count(schedule => representatives.has(model.names(schedule))) == 1
+  }
+
+  expect not classes.has_number(nat(0)) and not classes.has_number(nat(expected.size + 1))
+}
+
+test "the last of a huge number of classes has the last user going first" {
+  classes = Classes(session_file.parse(two_users(70)))
+  expect shown(classes, nat(1)).starts_with("a0 a1 a2 ")
+  expect shown(classes, classes.count()).contains(" b68 b69 a0 a1 ")
+}

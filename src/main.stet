@@ -1,15 +1,19 @@
 // The command line: it reads the files, asks the other modules and prints their answers.
+import big { Nat }
 import cli
 import io
 import system
-import ./classes { Classes }
+import ./classes { Classes, count_schedules }
 import ./lines { Mistake }
 import ./session { Session }
 import ./session_file
 
 // Counts and numbers the truly different orders of a shared editing session.
 type Command =
-  | count(session: cli.File)  // count the legal schedules, and their classes
+  | count(session: cli.File)                   // count the legal schedules, and their classes
+  | show(session: cli.File, numbers: Numbers)  // print the schedule that stands for each class
+
+type Numbers = List<Nat> where it.size > 0
 
 Command is cli.Cli
 
@@ -27,13 +31,28 @@ fn read_session(file: cli.File) -> Session {
 }
 
 fn count(take session: Session) {
-  Console.print("schedules: {classes.count_schedules(session)}")
+  Console.print("schedules: {count_schedules(session)}")
   Console.print("classes: {Classes(session).count()}")
+}
+
+// Prints a line such as "7: a1 b1 a2".
+fn print_class(classes: Classes, number: Nat) {
+  steps = classes.session.names(classes.representative(number))
+  Console.print("{number}: {steps.join(" ")}")
+}
+
+fn show(classes: Classes, numbers: [Nat]) {
+  if numbers.first_where(number => not classes.has_number(number)) is some(number) {
+    fail Refusal { message: "there's no class {number}: they go from 1 to {classes.count()}" }
+  }
+
+  for number in numbers { print_class(classes, number) }
 }
 
 fn run(command: Command) {
   match command {
     :count(file) => count(read_session(file))
+    :show(file, numbers) => show(Classes(read_session(file)), numbers)
   }
 }
 

@@ -36,6 +36,15 @@ test "count prints both numbers" with scenarios {
   })
 }
 
+test "show prints the classes that are asked for, or none if one doesn't exist" with scenarios {
+  with_tool(() => {
+    expect run_command("show small 2 1") == printed("2: a1 a2 got b1\n1: a1 a2 b1 got\n")
+    expect run_command("show small 1 3") == refused("there's no class 3: they go from 1 to 2")
+    expect run_command("show small 0") == refused("there's no class 0: they go from 1 to 2")
+    expect run_command(each("show small", "show small -1", "show small one")).exit_code == 2
+  })
+}
+
 test "a bad session exits with 1, and a missing file or a bad command with 2" with scenarios {
   with_tool(() => {
     expect run_command("count typo") == refused("typo:2: no step or user is named 'b1'")
