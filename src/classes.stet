@@ -3,7 +3,7 @@
 // from left to right, starting at 1.
 import big { Nat }
 import ./search { Branch, State }
-import ./session { Session, Step }
+import ./session { Session, Step, Violation }
 
 // `counts` has the number of finished paths below each state that the search can reach.
 pub type Classes { pub readonly session: Session, counts: Map<State, Nat> }
@@ -78,6 +78,44 @@ fn Classes.branch_with(self, state: State, take number: Nat) -> (Branch, Nat) {
   }
 
   panic("a state's count is the sum of its branches' counts")
+}
+
+// Returns the number of a schedule's class. Fails unless it's a legal schedule.
+pub fn Classes.number_of(self, schedule: [Step]) -> Nat fails Violation {
+  if not @session.is_finished(@session.replay(schedule)) { fail :unfinished }
+
+  var rest = copy schedule, state = search.start(@session), number = Nat.from_u64(1)
+  while not rest.is_empty() {
+    (branch, paths_before) = @branch_for(state, rest)
+    at = rest.find(branch.step) else panic("a step that can lead a list is in it")
+    _ = rest.remove(at)
+    state = branch.state
+    number = number.add(paths_before)
+  }
+
+  number
+}
+
+// Finds the branch that has the class of the remaining steps, and counts the paths to its left.
+// It's the first branch whose step could be swapped to their front.
+fn Classes.branch_for(self, state: State, rest: [Step]) -> (Branch, Nat) {
+  var paths_before = Nat.zero()
+  for branch in take search.branches(@session, state) {
+    if can_lead(@session, rest, branch.step) { return (branch, paths_before) }
+    paths_before = paths_before.add(@count_below(branch.state))
+  }
+
+  panic("the first of the remaining steps is ready and awake")
+}
+
+// Returns true if swaps can bring this step to the front of the list.
+fn can_lead(session: Session, steps: [Step], step: Step) -> Bool {
+  for other in steps {
+    if other == step { return true }
+    if not session.can_swap(other, step) { return false }
+  }
+
+  false
 }
 
 // Returns the number of legal schedules. If nothing may swap, each is a class of its own.

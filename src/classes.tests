@@ -1,3 +1,5 @@
+import random
+import ./log_file
 import ./model { World }
 import ./session_file
 
@@ -57,4 +59,45 @@ test "the last of a huge number of classes has the last user going first" {
   classes = Classes(session_file.parse(two_users(70)))
   expect shown(classes, nat(1)).starts_with("a0 a1 a2 ")
   expect shown(classes, classes.count()).contains(" b68 b69 a0 a1 ")
+}
+
+fn identified(classes: Classes, steps: [Int]) -> Nat? {
+  log = log_file.parse(classes.session, model.names(steps))
+  classes.number_of(log.steps) catch _ { return none }
+}
+
+test "a schedule gets the number of the representative in its class" (seed: u64) {
+  world = World(seed)
+  classes = Classes(session_file.parse(world.file()))
+  for class in world.classes() {
+    number = identified(classes, class[0]) else panic("a legal schedule was refused")
+    expect class.all(schedule => identified(classes, schedule) == number)
+    representative = shown(classes, number)
+    expect class.any(schedule => model.names(schedule) == representative)
+  }
+}
+
+test "a damaged log is given a number only if it's still one of the model's schedules" (seed: u64) {
+  world = World(seed)
+  classes = Classes(session_file.parse(world.file()))
+  schedules = world.schedules()
+  var rng = random.new(seed)
+  for _ in 0..30 {
+    var steps = copy schedules[rng.below(schedules.size)]
+    at = rng.below(world.size)
+    match rng.below(4) {
+      0 => steps.swap(at, rng.below(world.size))
+      1 => steps[at] = rng.below(world.size)
+      2 => steps.insert(at, rng.below(world.size))
+      else => steps.truncate(at)
+    }
+
+    expect (identified(classes, steps) is not none) == schedules.has(steps)
+  }
+}
+
+test "a huge number comes back from its representative" (divisor: u64) {
+  classes = Classes(session_file.parse(two_users(70) + "independent a | b0 b7 b30 b31"))
+  share = classes.count().div_rem(Nat.from_u64(max(divisor, 1))) else panic("it isn't zero")
+  expect classes.number_of(classes.representative(share.quotient)) == share.quotient
 }

@@ -5,13 +5,15 @@ import io
 import system
 import ./classes { Classes, count_schedules }
 import ./lines { Mistake }
+import ./log_file
 import ./session { Session }
 import ./session_file
 
 // Counts and numbers the truly different orders of a shared editing session.
 type Command =
-  | count(session: cli.File)                   // count the legal schedules, and their classes
+  | count(session: cli.File)  // count the legal schedules, and their classes
   | show(session: cli.File, numbers: Numbers)  // print the schedule that stands for each class
+  | identify(session: cli.File, log: cli.FileOrDash)  // find the class of a logged run
 
 type Numbers = List<Nat> where it.size > 0
 
@@ -25,8 +27,12 @@ fn refusal(file_name: Str, mistake: Mistake) -> Refusal {
   Refusal { message: "{place}: {mistake.message}" }
 }
 
+fn decode(file_name: Str, take bytes: List<u8>) -> Text {
+  bytes.into_text() else fail refusal(file_name, Mistake { message: "it isn't UTF-8" })
+}
+
 fn read_session(file: cli.File) -> Session {
-  text = io.read_text(file.path())
+  text = decode(file.text(), io.read(file.path()))
   session_file.parse(text) catch mistake { fail refusal(file.text(), mistake) }
 }
 
@@ -49,10 +55,22 @@ fn show(classes: Classes, numbers: [Nat]) {
   for number in numbers { print_class(classes, number) }
 }
 
+fn identify(take session: Session, file: cli.FileOrDash) {
+  text = decode(file.text(), io.reader_or_stdin(file.path()).read_all())
+  log = log_file.parse(session, text) catch mistake { fail refusal(file.text(), mistake) }
+  classes = Classes(session)
+  number = classes.number_of(log.steps) catch violation {
+    fail refusal(file.text(), log.explain(classes.session, violation))
+  }
+
+  print_class(classes, number)
+}
+
 fn run(command: Command) {
   match command {
     :count(file) => count(read_session(file))
     :show(file, numbers) => show(Classes(read_session(file)), numbers)
+    :identify(file, log) => identify(read_session(file), log)
   }
 }
 

@@ -18,6 +18,7 @@ fn with_tool(scene: fn()) {
     ("typists", two_typists),
     ("typo", "user ann: a1\nmessage a1 -> b1\n"),
     ("empty", ""),
+    ("failure.log", "# run 12\nb1\na1\ngot  # it diverged here\na2\n"),
   ]
 
   scenarios.run(main, autostart: false, files: files, scene)
@@ -42,6 +43,32 @@ test "show prints the classes that are asked for, or none if one doesn't exist" 
     expect run_command("show small 1 3") == refused("there's no class 3: they go from 1 to 2")
     expect run_command("show small 0") == refused("there's no class 0: they go from 1 to 2")
     expect run_command(each("show small", "show small -1", "show small one")).exit_code == 2
+  })
+}
+
+test "identify reads a log, or a line that show printed, and ignores its label" with scenarios {
+  with_tool(() => {
+    expect run_command("identify small failure.log") == printed("1: a1 a2 b1 got\n")
+    expect run_command("identify small -", input: "a1 got b1 a2") == printed("2: a1 a2 got b1\n")
+    expect run_command("identify small -", input: "1: a1 a2 got b1") == printed("2: a1 a2 got b1\n")
+  })
+}
+
+table BadLog | text: Str      | complaint: Str {
+  unknown    | "a1\na3"       | "-:2: no step is named 'a3'"
+  user       | "ann"          | "-:1: no step is named 'ann'"
+  repeated   | "a1 a2\n\na1"  | "-:3: 'a1' happens twice"
+  reordered  | "a2 a1"        | "-:1: 'a2' comes before its user's earlier step 'a1'"
+  unsent     | "b1 got a1 a2" | "-:1: 'got' arrives before 'a1' has sent its message"
+  short      | "a1 b1"        | "-: the log stops after 2 of 4 steps"
+  escape     | "\u{1b}[2J"    | `-:1: no step is named '\x1b[2J'`
+}
+
+test "identify says why a log couldn't have happened" with scenarios {
+  log = each(BadLog.all)
+  with_tool(() => {
+    expect run_command("identify small -", input: log.text) == refused(log.complaint)
+    expect run_command("identify small -", input: [0xff]) == refused("-: it isn't UTF-8")
   })
 }
 

@@ -81,6 +81,29 @@ pub fn Session.ready_steps(self, progress: [Int]) -> List<Step> {
   ready
 }
 
+// Why a list of steps isn't a schedule. `at` is the position of the first step that's wrong.
+pub type Violation =
+  | unknown(at: Size)
+  | repeated(at: Size)
+  | out_of_order(at: Size, skipped: Step)
+  | unsent(at: Size, sender: Step)
+  | unfinished
+
+// Returns the progress after these steps. Fails unless they could happen in this order.
+pub fn Session.replay(self, steps: [Step]) -> List<Int> {
+  var progress = @no_progress()
+  for at, step in steps {
+    if not @has_step(step) { fail Violation.unknown(at) }
+    next = Step { lane: step.lane, position: progress[step.lane] }
+    if step.position < next.position { fail Violation.repeated(at) }
+    if step.position > next.position { fail Violation.out_of_order(at, next) }
+    if @missing_sender(progress, step) is some(sender) { fail Violation.unsent(at, sender) }
+    progress[step.lane] += 1
+  }
+
+  progress
+}
+
 // Returns steps that each wait for the next, while the last waits for the first. That's none if
 // the session can run to its end.
 pub fn Session.deadlock(self) -> List<Step>? {
