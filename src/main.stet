@@ -8,14 +8,28 @@ import ./lines { Mistake }
 import ./log_file
 import ./session { Session }
 import ./session_file
+import ./shares { Machine }
 
 // Counts and numbers the truly different orders of a shared editing session.
 type Command =
   | count(session: cli.File)  // count the legal schedules, and their classes
   | show(session: cli.File, numbers: Numbers)  // print the schedule that stands for each class
+  | shares(session: cli.File, Fleet)  // divide the numbers among test machines
+  | list(session: cli.File, Part)  // print every class, or one machine's share
   | identify(session: cli.File, log: cli.FileOrDash)  // find the class of a logged run
 
 type Numbers = List<Nat> where it.size > 0
+
+data Fleet {
+  machines: Machine,  // how many machines there are
+}
+
+data Part {
+  machine: Machine?,   // which machine this is, counting from 1
+  machines: Machine?,  // how many machines there are
+}
+  where (machine is none) == (machines is none), "--machine and --machines go together",
+    (machine else 1) <= (machines else 1), "--machine is above --machines"
 
 Command is cli.Cli
 
@@ -37,14 +51,14 @@ fn read_session(file: cli.File) -> Session {
 }
 
 fn count(take session: Session) {
-  Console.print("schedules: {count_schedules(session)}")
-  Console.print("classes: {Classes(session).count()}")
+  schedules = count_schedules(session)
+  io.with_stdout(add => add("schedules: {schedules}\nclasses: {Classes(session).count()}\n"))
 }
 
-// Prints a line such as "7: a1 b1 a2".
-fn print_class(classes: Classes, number: Nat) {
+// Returns a line such as "7: a1 b1 a2".
+fn class_line(classes: Classes, number: Nat) -> Text {
   steps = classes.session.names(classes.representative(number))
-  Console.print("{number}: {steps.join(" ")}")
+  "{number}: {steps.join(" ")}\n"
 }
 
 fn show(classes: Classes, numbers: [Nat]) {
@@ -52,7 +66,30 @@ fn show(classes: Classes, numbers: [Nat]) {
     fail Refusal { message: "there's no class {number}: they go from 1 to {classes.count()}" }
   }
 
-  for number in numbers { print_class(classes, number) }
+  io.with_stdout(add => for number in numbers { add(class_line(classes, number)) })
+}
+
+fn print_shares(total: Nat, machines: Machine) {
+  io.with_stdout(
+    add => for machine in 1..=machines {
+      share = shares.share(total, machine, machines)
+      range = if share.has(share.first) { "{share.first}-{share.last}" } else { "none" }
+      add("machine {machine}: {range}\n")
+    }
+  )
+}
+
+fn list(classes: Classes, part: Part) {
+  share = shares.share(classes.count(), part.machine else 1, part.machines else 1)
+  var number = copy share.first
+
+  // A share may be too long ever to finish, so this has to stop once output is lost.
+  io.with_stdout(
+    add => while share.has(number) {
+      add(class_line(classes, number))
+      number = number.add(Nat.from_u64(1))
+    }
+  )
 }
 
 fn identify(take session: Session, file: cli.FileOrDash) {
@@ -63,13 +100,15 @@ fn identify(take session: Session, file: cli.FileOrDash) {
     fail refusal(file.text(), log.explain(classes.session, violation))
   }
 
-  print_class(classes, number)
+  io.with_stdout(add => add(class_line(classes, number)))
 }
 
 fn run(command: Command) {
   match command {
     :count(file) => count(read_session(file))
     :show(file, numbers) => show(Classes(read_session(file)), numbers)
+    :shares(file, fleet) => print_shares(Classes(read_session(file)).count(), fleet.machines)
+    :list(file, part) => list(Classes(read_session(file)), part)
     :identify(file, log) => identify(read_session(file), log)
   }
 }

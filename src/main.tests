@@ -1,5 +1,5 @@
 // These tests run the real main on a simulated machine.
-import server/scenarios { CommandResult, run_command }
+import server/scenarios { CommandResult, run_command, start_command }
 
 const two_typists: Str = embed "../examples/two-typists.txt"
 
@@ -43,6 +43,55 @@ test "show prints the classes that are asked for, or none if one doesn't exist" 
     expect run_command("show small 1 3") == refused("there's no class 3: they go from 1 to 2")
     expect run_command("show small 0") == refused("there's no class 0: they go from 1 to 2")
     expect run_command(each("show small", "show small -1", "show small one")).exit_code == 2
+  })
+}
+
+test "shares prints each machine's range" with scenarios {
+  with_tool(() => {
+    expect run_command("shares typists --machines 3")
+      == printed("machine 1: 1-6\nmachine 2: 7-13\nmachine 3: 14-20\n")
+    expect run_command("shares small --machines 3")
+      == printed("machine 1: none\nmachine 2: 1-1\nmachine 3: 2-2\n")
+  })
+}
+
+test "the machines' lists add up to the whole list" with scenarios {
+  machines = each(1, 3, 20, 23)
+  with_tool(() => {
+    expect run_command("list small") == printed("1: a1 a2 b1 got\n2: a1 a2 got b1\n")
+    var together = ""
+    for machine in 1..=machines {
+      listed = run_command("list typists --machine {machine} --machines {machines}")
+      expect listed.exit_code == 0
+      together += listed.stdout
+    }
+
+    expect together.lines().size == 20
+    expect run_command("list typists") == printed(together)
+  })
+}
+
+test "a machine that doesn't exist is a bad command line" with scenarios {
+  arguments = each(
+    "shares small",
+    "shares small --machines 0",
+    "list small --machine 1",
+    "list small --machines 2",
+    "list small --machine 0 --machines 2",
+    "list small --machine 3 --machines 2",
+  )
+
+  with_tool(() => {
+    outcome = run_command(arguments)
+    expect outcome.exit_code == 2 and outcome.stdout == ""
+  })
+}
+
+test "a reader that goes away ends the tool with 141" with scenarios {
+  with_tool(() => {
+    process = start_command("list typists")
+    process.close_output()
+    expect process.wait_for_exit(1m) == 141
   })
 }
 

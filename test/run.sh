@@ -27,3 +27,13 @@ expect_text err 'no such file or folder'
 
 expect_exit 0 "$PROGRAM" --help
 expect_text out usage
+
+# This has about 10^17 classes, so listing them only ends because the output fails.
+{ echo user ann: $(seq -f a%g 30); echo user bob: $(seq -f b%g 30); } > endless
+[ "$("$PROGRAM" list endless | head -n 2 | wc -l)" -eq 2 ]
+if [ -e /dev/full ]; then
+  for command in list count; do
+    expect_exit 2 sh -c '"$PROGRAM" "$0" endless > /dev/full' $command
+    expect_text err 'the disk is full'
+  done
+fi
