@@ -17,10 +17,11 @@ fn Frame.new(session: Session, take state: State) -> Frame {
   Frame { state, branches, next: 0, total }
 }
 
-// Visits each state once. It keeps its own stack, since a session may be too long to recurse over.
-pub fn Classes.new(take session: Session) -> Classes {
+// Counts the finished paths below `root` and below each state that it leads to, visiting each once.
+// It keeps its own stack, since a session may be too long to recurse over.
+fn count_paths(session: Session, root: State) -> Map<State, Nat> {
   var counts = Map<State, Nat>()
-  var stack: List<Frame> = [Frame(session, search.start(session))]
+  var stack: List<Frame> = [Frame(session, root)]
   while stack.pop() is some(popped) {
     var frame = take popped
     while frame.next < frame.branches.size {
@@ -38,6 +39,11 @@ pub fn Classes.new(take session: Session) -> Classes {
     }
   }
 
+  counts
+}
+
+pub fn Classes.new(take session: Session) -> Classes {
+  counts = count_paths(session, search.start(session))
   Classes { session, counts }
 }
 
@@ -120,3 +126,17 @@ fn can_lead(session: Session, steps: [Step], step: Step) -> Bool {
 
 // Returns the number of legal schedules. If nothing may swap, each is a class of its own.
 pub fn count_schedules(session: Session) -> Nat { Classes(session.without_independence()).count() }
+
+// One of the classes that have a schedule with a given beginning, and how many of them there are.
+pub data Candidates { example: Nat, count: Nat }
+
+// Finds the classes that a run which stopped early could have ended in.
+pub fn Classes.candidates(self, beginning: [Step]) -> Candidates fails Violation {
+  var progress = @session.replay(beginning)
+
+  // Two schedules that begin alike are in one class exactly when swaps connect their endings.
+  root = State { progress, asleep: [] }
+  count = count_paths(@session, root)[root]
+  ending = @session.run_on(edit progress)
+  Candidates { example: @number_of(beginning + ending), count }
+}

@@ -101,3 +101,20 @@ test "a huge number comes back from its representative" (divisor: u64) {
   share = classes.count().div_rem(Nat.from_u64(max(divisor, 1))) else panic("it isn't zero")
   expect classes.number_of(classes.representative(share.quotient)) == share.quotient
 }
+
+test "a run that stopped early fits the classes that have a schedule with that beginning" (
+  seed: u64,
+) {
+  world = World(seed)
+  classes = Classes(session_file.parse(world.file()))
+  schedules = world.schedules()
+  expected = world.classes()
+  schedule = schedules[random.new(seed).below(schedules.size)]
+  for size in 0..=world.size {
+    beginning = schedule[..size]
+    fitting = expected.filter(class => class.any(other => other[..size] == beginning))
+    found = classes.candidates(log_file.parse(classes.session, model.names(beginning)).steps)
+    expect found.count == nat(fitting.size)
+    expect fitting.any(class => identified(classes, class[0]) == found.example)
+  }
+}

@@ -50,7 +50,7 @@ pub fn StepLog.explain(self, session: Session, violation: Violation) -> Mistake 
       @mistake_at(session, at, "arrives before '{session.info(sender).name}' has sent its message")
     }
     :unfinished => Mistake {
-      message: "the log stops after {@steps.size} of {session.step_count()} steps",
+      message: "the log stops after {@steps.size} of {session.step_count()} steps (see --partial)",
     }
   }
 }

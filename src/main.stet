@@ -6,7 +6,7 @@ import system
 import ./classes { Classes, count_schedules }
 import ./lines { Mistake }
 import ./log_file
-import ./session { Session }
+import ./session { Session, Step }
 import ./session_file
 import ./shares { Machine }
 
@@ -16,7 +16,7 @@ type Command =
   | show(session: cli.File, numbers: Numbers)  // print the schedule that stands for each class
   | shares(session: cli.File, Fleet)  // divide the numbers among test machines
   | list(session: cli.File, Part)  // print every class, or one machine's share
-  | identify(session: cli.File, log: cli.FileOrDash)  // find the class of a logged run
+  | identify(session: cli.File, log: cli.FileOrDash, Logged)  // find the class of a logged run
 
 type Numbers = List<Nat> where it.size > 0
 
@@ -30,6 +30,10 @@ data Part {
 }
   where (machine is none) == (machines is none), "--machine and --machines go together",
     (machine else 1) <= (machines else 1), "--machine is above --machines"
+
+data Logged {
+  partial: Bool,  // accept a log that stops early, and print one class that fits it
+}
 
 Command is cli.Cli
 
@@ -92,11 +96,22 @@ fn list(classes: Classes, part: Part) {
   )
 }
 
-fn identify(take session: Session, file: cli.FileOrDash) {
+// Returns a class that fits the logged steps, and warns if it isn't the only one.
+fn logged_class(classes: Classes, steps: [Step], options: Logged) -> Nat {
+  if not options.partial { return classes.number_of(steps) }
+  found = classes.candidates(steps)
+  if found.count != Nat.from_u64(1) {
+    Log.line("edit-orders: {found.count} classes fit this log, and this is only one of them")
+  }
+
+  found.example
+}
+
+fn identify(take session: Session, file: cli.FileOrDash, options: Logged) {
   text = decode(file.text(), io.reader_or_stdin(file.path()).read_all())
   log = log_file.parse(session, text) catch mistake { fail refusal(file.text(), mistake) }
   classes = Classes(session)
-  number = classes.number_of(log.steps) catch violation {
+  number = logged_class(classes, log.steps, options) catch violation {
     fail refusal(file.text(), log.explain(classes.session, violation))
   }
 
@@ -109,7 +124,7 @@ fn run(command: Command) {
     :show(file, numbers) => show(Classes(read_session(file)), numbers)
     :shares(file, fleet) => print_shares(Classes(read_session(file)).count(), fleet.machines)
     :list(file, part) => list(Classes(read_session(file)), part)
-    :identify(file, log) => identify(read_session(file), log)
+    :identify(file, log, options) => identify(read_session(file), log, options)
   }
 }
 

@@ -103,13 +103,28 @@ test "identify reads a log, or a line that show printed, and ignores its label" 
   })
 }
 
+test "--partial accepts a log that stops early, and warns if several classes fit" with scenarios {
+  with_tool(() => {
+    command = "identify small - --partial"
+    expect run_command(command, input: "a1 got") == printed("2: a1 a2 got b1\n")
+    expect run_command(command, input: "a1 got a2 b1") == printed("2: a1 a2 got b1\n")
+    expect run_command(command, input: "a1 a2") == CommandResult {
+      stdout: "1: a1 a2 b1 got\n",
+      stderr: "edit-orders: 2 classes fit this log, and this is only one of them\n",
+    }
+
+    expect run_command(command, input: "got")
+      == refused("-:1: 'got' arrives before 'a1' has sent its message")
+  })
+}
+
 table BadLog | text: Str      | complaint: Str {
   unknown    | "a1\na3"       | "-:2: no step is named 'a3'"
   user       | "ann"          | "-:1: no step is named 'ann'"
   repeated   | "a1 a2\n\na1"  | "-:3: 'a1' happens twice"
   reordered  | "a2 a1"        | "-:1: 'a2' comes before its user's earlier step 'a1'"
   unsent     | "b1 got a1 a2" | "-:1: 'got' arrives before 'a1' has sent its message"
-  short      | "a1 b1"        | "-: the log stops after 2 of 4 steps"
+  short      | "a1 b1"        | "-: the log stops after 2 of 4 steps (see --partial)"
   escape     | "\u{1b}[2J"    | `-:1: no step is named '\x1b[2J'`
 }
 

@@ -104,15 +104,22 @@ pub fn Session.replay(self, steps: [Step]) -> List<Int> {
   progress
 }
 
+// Takes ready steps until there are none, and returns them in that order.
+pub fn Session.run_on(self, edit progress: List<Int>) -> List<Step> {
+  var taken = List<Step>()
+  loop {
+    ready = @ready_steps(progress)
+    if ready.is_empty() { return taken }
+    for step in ready { progress[step.lane] += 1 }
+    taken.append(ready)
+  }
+}
+
 // Returns steps that each wait for the next, while the last waits for the first. That's none if
 // the session can run to its end.
 pub fn Session.deadlock(self) -> List<Step>? {
   var progress = @no_progress()
-  loop {
-    ready = @ready_steps(progress)
-    if ready.is_empty() { break }
-    for step in ready { progress[step.lane] += 1 }
-  }
+  _ = @run_on(edit progress)
 
   var stuck_lane: Size? = none
   for lane in reverse 0..@lanes.size {
