@@ -1,0 +1,43 @@
+#!/bin/sh
+# Runs each command of the built program, $PROGRAM, on a wide session and on a long one.
+set -eu
+
+# Three users make four edits each, and every edit goes to both others over an ordered connection.
+for user in a b c; do
+  echo user $user: $(seq -f "$user%g" 4)
+  side=$user
+  for sender in a b c; do
+    [ $sender != $user ] || continue
+    echo user $sender-$user: $(seq -f "$sender%g@$user" 4)
+    for edit in 1 2 3 4; do echo "message $sender$edit -> $sender$edit@$user"; done
+    side="$side $sender-$user"
+  done
+  sides="${sides:+$sides | }$side"
+done > wide
+echo "independent $sides" >> wide
+
+"$PROGRAM" count wide > out
+printf 'schedules: 75582666298780785259315200\nclasses: 3023044929692\n' | diff - out
+
+# A share's lines are all different, and its last is the last class.
+"$PROGRAM" list wide --machine 1000000000 --machines 1000000000 > share
+[ "$(cut -d: -f2 share | sort -u | wc -l)" -eq 3024 ]
+"$PROGRAM" show wide 3023044929692 > last
+tail -n 1 share | diff - last
+cut -d: -f2 last | "$PROGRAM" identify wide - | diff - last
+
+# One user takes 100,000 steps, and another's one step only conflicts with two of them.
+{
+  echo user ann: $(seq -f a%.0f 100000)
+  echo user bob: b
+  echo independent b '|' $(seq -f a%.0f 100000 | grep -vx -e a500 -e a70000)
+} > long
+"$PROGRAM" count long > out
+printf 'schedules: 100001\nclasses: 3\n' | diff - out
+"$PROGRAM" shares long --machines 2 > out
+printf 'machine 1: 1-1\nmachine 2: 2-3\n' | diff - out
+"$PROGRAM" show long 2 > second
+{ seq -f a%.0f 600; echo b; } > log
+"$PROGRAM" identify long log --partial | diff - second
+seq -f a%.0f 601 100000 >> log
+"$PROGRAM" identify long log | diff - second
