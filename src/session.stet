@@ -1,6 +1,8 @@
 // A session: its steps, which of them have to come first, and which can't affect each other.
 import bitset { BitSet }
 
+part proofs/legal
+
 // A step is known by its place. A lane is a list of steps that happen in a fixed order: either one
 // user's steps, or a single arrival that isn't tied to any user's order.
 pub data Step { lane: Size, position: Size }
@@ -13,6 +15,28 @@ pub data StepInfo {
 }
 
 pub data Session { lanes: List<List<StepInfo>> }
+
+// A legal schedule has every step and no others. It keeps each lane's steps in order, and so has
+// none twice. Each message is sent before it arrives.
+pub spec fn Session.is_legal(self, schedule: [Step]) -> Bool {
+  (every step: Step { schedule.has(step) == @has_step(step) })
+    and keeps_lanes_in_order(schedule)
+    and every at in 0..schedule.size {
+      every sender in @senders(schedule[at]) { schedule[..at].has(sender) }
+    }
+}
+
+spec fn keeps_lanes_in_order(steps: [Step]) -> Bool {
+  every later in 0..steps.size {
+    every earlier in 0..later {
+      steps[earlier].lane != steps[later].lane or steps[earlier].position < steps[later].position
+    }
+  }
+}
+
+pub spec fn Session.senders(self, step: Step) -> [Step] {
+  if @has_step(step) { @lanes[step.lane][step.position].senders } else { [] }
+}
 
 pub fn Session.has_step(self, step: Step) -> Bool {
   step.lane < @lanes.size and step.position < @lanes[step.lane].size
@@ -45,13 +69,20 @@ pub fn Session.without_independence(take self) -> Session {
 }
 
 // Returns the progress before any step. Progress is how many steps of each lane have happened.
-pub fn Session.no_progress(self) -> List<Int> { List.filled(@lanes.size, 0) }
+pub fn Session.no_progress(self) -> List<Int> {
+  claim result == @zeros()
+
+  List.filled(@lanes.size, 0)
+}
 
 pub fn is_done(progress: [Int], step: Step) -> Bool {
   step.lane < progress.size and step.position < progress[step.lane]
 }
 
 pub fn Session.is_finished(self, progress: [Int]) -> Bool {
+  require progress.size == @lanes.size
+  claim result == @is_end(progress)
+
   every lane in 0..@lanes.size { progress[lane] == @lanes[lane].size }
 }
 
@@ -63,6 +94,8 @@ pub fn Session.next_step(self, progress: [Int], lane: Size) -> Step? {
 
 // Returns a step that has to send a message before this one can happen, and hasn't yet.
 pub fn Session.missing_sender(self, progress: [Int], step: Step) -> Step? {
+  claim (result is none) == every sender in @senders(step) { has_happened(progress, sender) }
+
   for sender in @info(step).senders {
     if not is_done(progress, sender) { return sender }
   }
@@ -72,8 +105,12 @@ pub fn Session.missing_sender(self, progress: [Int], step: Step) -> Step? {
 
 // Returns the steps that could happen next, in the order of their lanes.
 pub fn Session.ready_steps(self, progress: [Int]) -> List<Step> {
+  claim result == @ready_below(progress, @lanes.size)
+
   var ready = List<Step>()
   for lane in 0..@lanes.size {
+    invariant ready == @ready_below(progress, lane)
+
     step = @next_step(progress, lane) else continue
     if @missing_sender(progress, step) is none { ready.push(step) }
   }
@@ -91,8 +128,14 @@ pub type Violation =
 
 // Returns the progress after these steps. Fails unless they could happen in this order.
 pub fn Session.replay(self, steps: [Step]) -> List<Int> {
+  claim @is_legal(steps) == (succeeds and @is_end(result))
+
+  proof legal_means_completes(self, steps)
   var progress = @no_progress()
   for at, step in steps {
+    invariant progress.size == @lanes.size
+    invariant @is_legal(steps) == @completes(progress, steps[at..])
+
     if not @has_step(step) { fail Violation.unknown(at) }
     next = Step { lane: step.lane, position: progress[step.lane] }
     if step.position < next.position { fail Violation.repeated(at) }
