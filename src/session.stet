@@ -1,7 +1,7 @@
 // A session: its steps, which of them have to come first, and which can't affect each other.
 import bitset { BitSet }
 
-part proofs/legal
+part proofs/legal, proofs/swaps
 
 // A step is known by its place. A lane is a list of steps that happen in a fixed order: either one
 // user's steps, or a single arrival that isn't tied to any user's order.
@@ -38,6 +38,48 @@ pub spec fn Session.senders(self, step: Step) -> [Step] {
   if @has_step(step) { @lanes[step.lane][step.position].senders } else { [] }
 }
 
+// Two steps are independent if either lists the other, and no lane or message puts them in order.
+pub spec fn Session.are_independent(self, a: Step, b: Step) -> Bool {
+  opaque
+  @has_step(a)
+    and @has_step(b)
+    and a.lane != b.lane
+    and (@lists(a, b) or @lists(b, a))
+    and not @senders(a).has(b)
+    and not @senders(b).has(a)
+}
+
+spec fn Session.lists(self, a: Step, b: Step) -> Bool {
+  @has_step(a)
+    and @has_step(b)
+    and @lanes[a.lane][a.position].independent.has(@lanes[b.lane][b.position].id)
+}
+
+// Swaps the step at `at` with the next one if they're independent, and otherwise changes nothing.
+pub spec fn Session.swapped(self, steps: [Step], at: Int) -> [Step] {
+  if 0 <= at < steps.size - 1 and @are_independent(steps[at], steps[at + 1]) {
+    steps[..at] + [steps[at + 1], steps[at]] + steps[at + 2..]
+  } else {
+    steps
+  }
+}
+
+spec fn Session.after_swaps(self, steps: [Step], positions: [Int]) -> [Step] {
+  if positions.size == 0 {
+    steps
+  } else {
+    @after_swaps(@swapped(steps, positions[0]), positions[1..])
+  }
+}
+
+spec data Swaps { positions: List<Int> }
+
+// Some series of swaps of independent neighbors turns one list into the other.
+pub spec fn Session.are_connected(self, from: [Step], to: [Step]) -> Bool {
+  opaque
+  any swaps: Swaps { @after_swaps(from, swaps.positions) == to }
+}
+
 pub fn Session.has_step(self, step: Step) -> Bool {
   step.lane < @lanes.size and step.position < @lanes[step.lane].size
 }
@@ -53,6 +95,8 @@ pub fn Session.step_count(self) -> Int { @lanes.sum(lane => lane.size) }
 // Returns true if the two steps may trade places when they're neighbors. A pair that's declared
 // independent still can't if that would reorder a user's steps or deliver a message early.
 pub fn Session.can_swap(self, a: Step, b: Step) -> Bool {
+  claim result == @are_independent(a, b)
+
   if a.lane == b.lane or not @has_step(a) or not @has_step(b) { return false }
   first = @info(a)
   second = @info(b)
