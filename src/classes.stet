@@ -2,16 +2,31 @@
 // of independent neighbors connect. Each is one path of the search tree, and the paths are numbered
 // from left to right, starting at 1.
 import big { Nat }
-import ./search { Branch, State }
+import ./search { Branch, State, are_branches, paths, paths_before }
 import ./session { Session, Step, Violation }
 
 // `counts` has the number of finished paths below each state that the search can reach.
 pub type Classes { pub readonly session: Session, counts: Map<State, Nat> }
+  claim are_right(@session, @counts)
+
+spec fn are_right(session: Session, counts: Map<State, Nat>) -> Bool {
+  every state, count in counts { count.value() == paths(session, state.node()) }
+}
+
+pub spec fn class_count(session: Session) -> Int { paths(session, search.root(session)) }
 
 // A state whose count is being added up. `total` covers the branches before `next`.
 type Frame { state: State, branches: List<Branch>, next: Size, total: Nat }
 
+spec fn Frame.is_right(self, session: Session) -> Bool {
+  are_branches(session, @state.node(), @branches)
+    and @next <= @branches.size
+    and @total.value() == paths_before(session, @state.node(), @next)
+}
+
 fn Frame.new(session: Session, take state: State) -> Frame {
+  claim result.is_right(session)
+
   branches = search.branches(session, state)
   total = Nat.from_u64(if session.is_finished(state.progress) { 1 } else { 0 })
   Frame { state, branches, next: 0, total }
@@ -20,11 +35,17 @@ fn Frame.new(session: Session, take state: State) -> Frame {
 // Counts the finished paths below `root` and below each state that it leads to, visiting each once.
 // It keeps its own stack, since a session may be too long to recurse over.
 fn count_paths(session: Session, root: State) -> Map<State, Nat> {
+  claim are_right(session, result)
+
   var counts = Map<State, Nat>()
   var stack: List<Frame> = [Frame(session, root)]
   while stack.pop() is some(popped) {
+    invariant are_right(session, counts) and every each in stack { each.is_right(session) }
+
     var frame = take popped
     while frame.next < frame.branches.size {
+      invariant frame.is_right(session)
+
       count = counts.get(frame.branches[frame.next].state) else break
       frame.total = frame.total.add(count)
       frame.next += 1
@@ -43,17 +64,27 @@ fn count_paths(session: Session, root: State) -> Map<State, Nat> {
 }
 
 pub fn Classes.new(take session: Session) -> Classes {
+  claim result.session == old session
+
   counts = count_paths(session, search.start(session))
   Classes { session, counts }
 }
 
 fn Classes.count_below(self, state: State) -> read Nat {
+  claim result.value() == paths(@session, state.node())
+
   @counts.get(state) else panic("every state that the search can reach has been counted")
 }
 
-pub fn Classes.count(self) -> Nat { @count_below(search.start(@session)) }
+pub fn Classes.count(self) -> Nat {
+  claim result.value() == class_count(@session)
+
+  @count_below(search.start(@session))
+}
 
 pub fn Classes.has_number(self, number: Nat) -> Bool {
+  claim result == (1 <= number.value() <= class_count(@session))
+
   not number.is_zero() and number.compare(@count()) <= 0
 }
 
