@@ -2,8 +2,14 @@
 // of independent neighbors connect. Each is one path of the search tree, and the paths are numbered
 // from left to right, starting at 1.
 import big { Nat }
-import ./search { Branch, State, are_branches, paths, paths_before }
-import ./session { Session, Step, Violation }
+import ./search { Branch, Node, State, are_branches, child, moves, paths, paths_before }
+import ./session {
+  Session, Step, Violation, connected_behind_a_step, connected_lists_look_alike,
+  connected_to_itself, connections_chain, connections_reverse, leader_moves_to_front,
+  legal_means_completes, removed,
+}
+
+part proofs/numbering
 
 // `counts` has the number of finished paths below each state that the search can reach.
 pub type Classes { pub readonly session: Session, counts: Map<State, Nat> }
@@ -14,6 +20,22 @@ spec fn are_right(session: Session, counts: Map<State, Nat>) -> Bool {
 }
 
 pub spec fn class_count(session: Session) -> Int { paths(session, search.root(session)) }
+
+pub spec fn class_number(session: Session, schedule: [Step]) -> Int {
+  rank(session, search.root(session), schedule) + 1
+}
+
+// Two schedules share a number exactly when swaps of independent neighbors connect them.
+pub proof fn same_number_means_connected(session: Session, a: [Step], b: [Step]) {
+  require session.is_legal(a), session.is_legal(b)
+  claim (class_number(session, a) == class_number(session, b)) == session.are_connected(a, b)
+
+  legal_means_completes(session, a)
+  legal_means_completes(session, b)
+  root = search.root(session)
+  if session.are_connected(a, b) { connected_lists_rank_alike(session, root, a, b) }
+  if rank(session, root, a) == rank(session, root, b) { equal_ranks_connect(session, root, a, b) }
+}
 
 // A state whose count is being added up. `total` covers the branches before `next`.
 type Frame { state: State, branches: List<Branch>, next: Size, total: Nat }
@@ -119,15 +141,25 @@ fn Classes.branch_with(self, state: State, take number: Nat) -> (Branch, Nat) {
 
 // Returns the number of a schedule's class. Fails unless it's a legal schedule.
 pub fn Classes.number_of(self, schedule: [Step]) -> Nat fails Violation {
+  claim succeeds == @session.is_legal(schedule)
+  claim if succeeds { result.value() == class_number(@session, schedule) }
+  claim if succeeds { 1 <= result.value() <= class_count(@session) }
+
   if not @session.is_finished(@session.replay(schedule)) { fail :unfinished }
 
+  proof legal_means_completes(@session, schedule)
+  proof rank_is_in_range(@session, search.root(@session), schedule)
   var rest = copy schedule, state = search.start(@session), number = Nat.from_u64(1)
   while not rest.is_empty() {
-    (branch, paths_before) = @branch_for(state, rest)
+    invariant number.value() + rank(@session, state.node(), rest)
+      == class_number(@session, schedule)
+
+    (branch, to_the_left) = @branch_for(state, rest)
     at = rest.find(branch.step) else panic("a step that can lead a list is in it")
+    proof removed_at(rest, branch.step, at)
     _ = rest.remove(at)
     state = branch.state
-    number = number.add(paths_before)
+    number = number.add(to_the_left)
   }
 
   number
@@ -136,10 +168,18 @@ pub fn Classes.number_of(self, schedule: [Step]) -> Nat fails Violation {
 // Finds the branch that has the class of the remaining steps, and counts the paths to its left.
 // It's the first branch whose step could be swapped to their front.
 fn Classes.branch_for(self, state: State, rest: [Step]) -> (Branch, Nat) {
-  var paths_before = Nat.zero()
-  for branch in take search.branches(@session, state) {
-    if can_lead(@session, rest, branch.step) { return (branch, paths_before) }
-    paths_before = paths_before.add(@count_below(branch.state))
+  spec chosen = first_leader(@session, state.node(), rest)
+  claim is_branch(@session, state.node(), chosen, result.0)
+  claim result.1.value() == paths_before(@session, state.node(), chosen)
+
+  var to_the_left = Nat.zero()
+  for at, branch in take search.branches(@session, state) {
+    invariant at <= chosen
+    invariant at == moves(@session, state.node()).size
+      or to_the_left.value() == paths_before(@session, state.node(), at)
+
+    if can_lead(@session, rest, branch.step) { return (branch, to_the_left) }
+    to_the_left = to_the_left.add(@count_below(branch.state))
   }
 
   panic("the first of the remaining steps is ready and awake")
@@ -147,7 +187,11 @@ fn Classes.branch_for(self, state: State, rest: [Step]) -> (Branch, Nat) {
 
 // Returns true if swaps can bring this step to the front of the list.
 fn can_lead(session: Session, steps: [Step], step: Step) -> Bool {
-  for other in steps {
+  claim result == session.leads(steps, step)
+
+  for at, other in steps {
+    invariant session.leads(steps, step) == session.leads(steps[at..], step)
+
     if other == step { return true }
     if not session.can_swap(other, step) { return false }
   }

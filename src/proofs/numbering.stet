@@ -1,0 +1,169 @@
+// Why the search tree has exactly one path for each class. A rank is a path's number below some
+// node, counting from 0.
+part of classes
+
+// The remaining steps finish the schedule, and their class is below this node: it isn't one that a
+// sleeping step could begin.
+spec fn fits(session: Session, node: Node, rest: [Step]) -> Bool {
+  session.completes(node.progress, rest)
+    and every step in node.asleep { not session.leads(rest, step) }
+}
+
+// The position of the first branch whose step leads the rest, or else the number of branches.
+spec fn first_leader(session: Session, node: Node, rest: [Step]) -> Int {
+  opaque
+
+  claim 0 <= result <= moves(session, node).size
+  claim every at in 0..result { not session.leads(rest, moves(session, node)[at]) }
+  claim result == moves(session, node).size or session.leads(rest, moves(session, node)[result])
+
+  moves(session, node).find_where(step => session.leads(rest, step)) else moves(session, node).size
+}
+
+spec fn is_branch(session: Session, node: Node, at: Int, branch: Branch) -> Bool {
+  moves(session, node).get(at) == branch.step
+    and branch.state.node() == child(session, node, branch.step)
+}
+
+spec fn rank(session: Session, node: Node, rest: [Step]) -> Int {
+  decreases rest.size
+
+  at = first_leader(session, node, rest)
+  step = moves(session, node).get(at) else return 0
+  if not rest.has(step) { return 0 }
+  paths_before(session, node, at) + rank(session, child(session, node, step), removed(rest, step))
+}
+
+proof fn removed_at(steps: [Step], step: Step, at: Int) {
+  require steps.find(step) == at
+  claim removed(steps, step) == steps[..at] + steps[at + 1..]
+
+  if at > 0 { removed_at(steps[1..], step, at - 1) }
+}
+
+proof fn paths_add_up(session: Session, node: Node, at: Int, later: Int) {
+  require 0 <= at < later <= moves(session, node).size
+  claim paths_before(session, node, at)
+      + paths(session, child(session, node, moves(session, node)[at]))
+    <= paths_before(session, node, later)
+
+  if at + 1 < later { paths_add_up(session, node, at, later - 1) }
+}
+
+// The heart of the argument: a list that fits a node, less its leader, fits that leader's branch.
+proof fn rest_fits_a_branch(session: Session, node: Node, rest: [Step]) {
+  require fits(session, node, rest), rest.size > 0
+
+  spec at = first_leader(session, node, rest)
+  claim at < moves(session, node).size
+  claim rest.has(moves(session, node)[at])
+  claim fits(
+    session,
+    child(session, node, moves(session, node)[at]),
+    removed(rest, moves(session, node)[at]),
+  )
+
+  prove session.leads(rest, rest[0])
+  prove moves(session, node).has(rest[0])
+  step = moves(session, node)[at]
+  tail = removed(rest, step)
+  leader_moves_to_front(session, rest, step)
+  connected_lists_look_alike(session, rest, [step] + tail, node.progress, step)
+  prove ([step] + tail)[1..] == tail
+  prove every other in child(session, node, step).asleep { not session.leads(tail, other) } by {
+    prove child(session, node, step).asleep.has(other)
+    prove node.asleep.has(other) or moves(session, node).has(other)
+    prove not session.leads(rest, other)
+    connected_lists_look_alike(session, rest, [step] + tail, node.progress, other)
+  }
+}
+
+proof fn rank_is_in_range(session: Session, node: Node, rest: [Step]) {
+  require fits(session, node, rest)
+  claim 0 <= rank(session, node, rest) < paths(session, node)
+  decreases rest.size
+
+  if rest.size == 0 {
+    prove if moves(session, node).size > 0 { moves(session, node).has(moves(session, node)[0]) }
+    prove moves(session, node).size == 0
+  } else {
+    rest_fits_a_branch(session, node, rest)
+    at = first_leader(session, node, rest)
+    step = moves(session, node)[at]
+    rank_is_in_range(session, child(session, node, step), removed(rest, step))
+    paths_add_up(session, node, at, moves(session, node).size)
+  }
+}
+
+proof fn connected_lists_rank_alike(session: Session, node: Node, a: [Step], b: [Step]) {
+  require session.are_connected(a, b)
+  claim rank(session, node, a) == rank(session, node, b)
+  decreases a.size
+
+  prove every step in moves(session, node) { session.leads(a, step) == session.leads(b, step) } by {
+    connected_lists_look_alike(session, a, b, node.progress, step)
+  }
+
+  at = first_leader(session, node, a)
+  prove at == first_leader(session, node, b)
+  if moves(session, node).get(at) is some(step) {
+    leader_moves_to_front(session, a, step)
+    leader_moves_to_front(session, b, step)
+    connected_lists_look_alike(session, a, b, node.progress, step)
+    connected_lists_rank_alike(
+      session,
+      child(session, node, step),
+      removed(a, step),
+      removed(b, step),
+    )
+  }
+}
+
+// Branches have ranges of ranks that don't overlap, so a rank decides which branch a list is in.
+proof fn earlier_branch_ranks_lower(session: Session, node: Node, a: [Step], b: [Step]) {
+  require fits(session, node, a), fits(session, node, b), a.size > 0, b.size > 0
+  claim if first_leader(session, node, a) < first_leader(session, node, b) {
+    rank(session, node, a) < rank(session, node, b)
+  }
+
+  rest_fits_a_branch(session, node, a)
+  rest_fits_a_branch(session, node, b)
+  at = first_leader(session, node, a)
+  later = first_leader(session, node, b)
+  rank_is_in_range(
+    session,
+    child(session, node, moves(session, node)[at]),
+    removed(a, moves(session, node)[at]),
+  )
+  rank_is_in_range(
+    session,
+    child(session, node, moves(session, node)[later]),
+    removed(b, moves(session, node)[later]),
+  )
+  if at < later { paths_add_up(session, node, at, later) }
+}
+
+proof fn equal_ranks_connect(session: Session, node: Node, a: [Step], b: [Step]) {
+  require fits(session, node, a), fits(session, node, b)
+  require rank(session, node, a) == rank(session, node, b)
+  claim session.are_connected(a, b)
+  decreases a.size
+
+  if a.size == 0 or b.size == 0 {
+    prove a == b
+    connected_to_itself(session, a)
+  } else {
+    earlier_branch_ranks_lower(session, node, a, b)
+    earlier_branch_ranks_lower(session, node, b, a)
+    rest_fits_a_branch(session, node, a)
+    rest_fits_a_branch(session, node, b)
+    step = moves(session, node)[first_leader(session, node, a)]
+    equal_ranks_connect(session, child(session, node, step), removed(a, step), removed(b, step))
+    connected_behind_a_step(session, step, removed(a, step), removed(b, step))
+    leader_moves_to_front(session, a, step)
+    leader_moves_to_front(session, b, step)
+    connections_reverse(session, b, [step] + removed(b, step))
+    connections_chain(session, a, [step] + removed(a, step), [step] + removed(b, step))
+    connections_chain(session, a, [step] + removed(b, step), b)
+  }
+}
