@@ -2,11 +2,11 @@
 // of independent neighbors connect. Each is one path of the search tree, and the paths are numbered
 // from left to right, starting at 1.
 import big { Nat }
-import ./search { Branch, Node, State, are_branches, child, moves, paths, paths_before }
+import ./search { Branch, Node, State, are_branches, child, moves, paths, paths_before, steps_left }
 import ./session {
   Session, Step, Violation, connected_behind_a_step, connected_lists_look_alike,
-  connected_to_itself, connections_chain, connections_reverse, leader_moves_to_front,
-  legal_means_completes, removed,
+  connected_to_itself, connections_chain, connections_reverse, independence_is_mutual,
+  leader_moves_to_front, legal_means_completes, removed,
 }
 
 part proofs/numbering
@@ -113,9 +113,17 @@ pub fn Classes.has_number(self, number: Nat) -> Bool {
 // Returns the schedule that stands for a class.
 pub fn Classes.representative(self, number: Nat) -> List<Step> {
   require @has_number(number)
+  claim @session.is_legal(result)
+  claim class_number(@session, result) == number.value()
 
+  spec whole = unrank(@session, search.root(@session), number.value() - 1)
+  proof unrank_is_undone_by_rank(@session, search.root(@session), number.value() - 1)
+  proof legal_means_completes(@session, whole)
   var schedule = List<Step>(), state = search.start(@session), number_below = copy number
   while not @session.is_finished(state.progress) {
+    invariant number_below.value() >= 1
+    invariant schedule + unrank(@session, state.node(), number_below.value() - 1) == whole
+
     (branch, number_in_branch) = @branch_with(state, number_below)
     schedule.push(branch.step)
     state = branch.state
@@ -127,11 +135,25 @@ pub fn Classes.representative(self, number: Nat) -> List<Step> {
 
 // Finds the branch that has this number among a state's paths, and the path's number within it.
 fn Classes.branch_with(self, state: State, take number: Nat) -> (Branch, Nat) {
-  for branch in take search.branches(@session, state) {
+  proved require number.value() >= 1
+  spec wanted = old number.value() - 1
+  spec chosen = branch_holding(@session, state.node(), wanted)
+  claim is_branch(@session, state.node(), chosen, result.0)
+  claim result.1.value() - 1 == wanted - paths_before(@session, state.node(), chosen) >= 0
+
+  for at, branch in take search.branches(@session, state) {
+    invariant at <= chosen
+    invariant at == moves(@session, state.node()).size
+      or number.value() - 1 == wanted - paths_before(@session, state.node(), at) >= 0
+
+    prove is_branch(@session, state.node(), at, branch)
+    prove paths_before(@session, state.node(), at + 1)
+      == paths_before(@session, state.node(), at) + paths(@session, branch.state.node())
     beyond = number.checked_sub(@count_below(branch.state))
     if beyond is some(rest) and not rest.is_zero() {
       number = rest
     } else {
+      prove at == chosen
       return (branch, number)
     }
   }
@@ -207,11 +229,19 @@ pub data Candidates { example: Nat, count: Nat }
 
 // Finds the classes that a run which stopped early could have ended in.
 pub fn Classes.candidates(self, beginning: [Step]) -> Candidates fails Violation {
+  claim if succeeds {
+    any whole: List<Step> {
+      beginning.is_prefix_of(whole)
+        and @session.is_legal(whole)
+        and class_number(@session, whole) == result.example.value()
+    }
+  }
+
   var progress = @session.replay(beginning)
 
   // Two schedules that begin alike are in one class exactly when swaps connect their endings.
   root = State { progress, asleep: [] }
   count = count_paths(@session, root)[root]
-  ending = @session.run_on(edit progress)
-  Candidates { example: @number_of(beginning + ending), count }
+  schedule = beginning + @session.run_on(edit progress)
+  Candidates { example: @number_of(schedule), count }
 }

@@ -167,3 +167,71 @@ proof fn equal_ranks_connect(session: Session, node: Node, a: [Step], b: [Step])
     connections_chain(session, a, [step] + removed(b, step), b)
   }
 }
+
+// The position of the branch that has the path with this rank, or else the number of branches.
+spec fn branch_holding(session: Session, node: Node, wanted: Int) -> Int {
+  opaque
+
+  claim 0 <= result <= moves(session, node).size
+  claim every at in 0..result { paths_before(session, node, at + 1) <= wanted }
+  claim result == moves(session, node).size or wanted < paths_before(session, node, result + 1)
+
+  size = moves(session, node).size
+  range_list(0, size).find_where(at => wanted < paths_before(session, node, at + 1)) else size
+}
+
+// The path with this rank.
+spec fn unrank(session: Session, node: Node, wanted: Int) -> [Step] {
+  decreases steps_left(session, node.progress)
+
+  at = branch_holding(session, node, wanted)
+  step = moves(session, node).get(at) else return []
+  [step] + unrank(session, child(session, node, step), wanted - paths_before(session, node, at))
+}
+
+// The other half of the argument: a list that fits a branch, behind that branch's step, fits the
+// node, and isn't led by the step of any branch further left.
+proof fn branch_fits_its_node(session: Session, node: Node, at: Int, tail: [Step]) {
+  require 0 <= at < moves(session, node).size
+  require fits(session, child(session, node, moves(session, node)[at]), tail)
+  require every other in node.asleep { session.is_ready(node.progress, other) }
+  claim fits(session, node, [moves(session, node)[at]] + tail)
+  claim first_leader(session, node, [moves(session, node)[at]] + tail) == at
+
+  step = moves(session, node)[at]
+  prove moves(session, node).has(step)
+  prove ([step] + tail)[1..] == tail
+  prove session.leads([step] + tail, step)
+  prove every other: Step {
+    if session.is_ready(node.progress, other)
+        and (other.lane < step.lane or node.asleep.has(other)) {
+      not session.leads([step] + tail, other)
+    }
+  } by {
+    prove if session.are_independent(step, other) { child(session, node, step).asleep.has(other) }
+  }
+}
+
+proof fn unrank_is_undone_by_rank(session: Session, node: Node, wanted: Int) {
+  require 0 <= wanted < paths(session, node)
+  require every other in node.asleep { session.is_ready(node.progress, other) }
+  claim fits(session, node, unrank(session, node, wanted))
+  claim rank(session, node, unrank(session, node, wanted)) == wanted
+  decreases steps_left(session, node.progress)
+
+  at = branch_holding(session, node, wanted)
+  if moves(session, node).get(at) is some(step) {
+    prove moves(session, node).has(step)
+    below = child(session, node, step)
+    within = wanted - paths_before(session, node, at)
+    tail = unrank(session, below, within)
+    prove every other in below.asleep { session.is_ready(below.progress, other) } by {
+      prove below.asleep.has(other)
+      independence_is_mutual(session, step, other)
+    }
+
+    unrank_is_undone_by_rank(session, below, within)
+    branch_fits_its_node(session, node, at, tail)
+    prove removed([step] + tail, step) == tail
+  }
+}
