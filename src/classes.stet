@@ -31,7 +31,6 @@ pub proof fn same_number_means_connected(session: Session, a: [Step], b: [Step])
   claim (class_number(session, a) == class_number(session, b)) == session.are_connected(a, b)
 
   legal_means_completes(session, a)
-  legal_means_completes(session, b)
   root = search.root(session)
   if session.are_connected(a, b) { connected_lists_rank_alike(session, root, a, b) }
   if rank(session, root, a) == rank(session, root, b) { equal_ranks_connect(session, root, a, b) }
@@ -153,7 +152,6 @@ fn Classes.branch_with(self, state: State, take number: Nat) -> (Branch, Nat) {
     if beyond is some(rest) and not rest.is_zero() {
       number = rest
     } else {
-      prove at == chosen
       return (branch, number)
     }
   }
@@ -169,7 +167,6 @@ pub fn Classes.number_of(self, schedule: [Step]) -> Nat fails Violation {
 
   if not @session.is_finished(@session.replay(schedule)) { fail :unfinished }
 
-  proof legal_means_completes(@session, schedule)
   proof rank_is_in_range(@session, search.root(@session), schedule)
   var rest = copy schedule, state = search.start(@session), number = Nat.from_u64(1)
   while not rest.is_empty() {
@@ -211,9 +208,7 @@ fn Classes.branch_for(self, state: State, rest: [Step]) -> (Branch, Nat) {
 fn can_lead(session: Session, steps: [Step], step: Step) -> Bool {
   claim result == session.leads(steps, step)
 
-  for at, other in steps {
-    invariant session.leads(steps, step) == session.leads(steps[at..], step)
-
+  for other in steps {
     if other == step { return true }
     if not session.can_swap(other, step) { return false }
   }

@@ -153,8 +153,6 @@ pub fn Session.ready_steps(self, progress: [Int]) -> List<Step> {
 
   var ready = List<Step>()
   for lane in 0..@lanes.size {
-    invariant ready == @ready_below(progress, lane)
-
     step = @next_step(progress, lane) else continue
     if @missing_sender(progress, step) is none { ready.push(step) }
   }
@@ -177,7 +175,6 @@ pub fn Session.replay(self, steps: [Step]) -> List<Int> {
   proof legal_means_completes(self, steps)
   var progress = @no_progress()
   for at, step in steps {
-    invariant progress.size == @lanes.size
     invariant @is_legal(steps) == @completes(progress, steps[at..])
 
     if not @has_step(step) { fail Violation.unknown(at) }

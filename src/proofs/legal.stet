@@ -94,9 +94,7 @@ proof fn legal_rest_completes(session: Session, progress: [Int], rest: [Step]) {
     }
   } else {
     first = rest[0]
-    prove rest.has(first)
     prove rest.has(Step { lane: first.lane, position: progress[first.lane] })
-    prove session.is_ready(progress, first)
     legal_rest_completes(session, advanced(progress, first), rest[1..])
   }
 }

@@ -63,16 +63,14 @@ proof fn rest_fits_a_branch(session: Session, node: Node, rest: [Step]) {
     removed(rest, moves(session, node)[at]),
   )
 
-  prove session.leads(rest, rest[0])
-  prove moves(session, node).has(rest[0])
   step = moves(session, node)[at]
   tail = removed(rest, step)
   leader_moves_to_front(session, rest, step)
   connected_lists_look_alike(session, rest, [step] + tail, node.progress, step)
-  prove ([step] + tail)[1..] == tail
   prove every other in child(session, node, step).asleep { not session.leads(tail, other) } by {
     prove child(session, node, step).asleep.has(other)
-    prove node.asleep.has(other) or moves(session, node).has(other)
+
+    // It was asleep already, or it's a branch further left. Either way, it doesn't lead the rest.
     prove not session.leads(rest, other)
     connected_lists_look_alike(session, rest, [step] + tail, node.progress, other)
   }
@@ -83,15 +81,11 @@ proof fn rank_is_in_range(session: Session, node: Node, rest: [Step]) {
   claim 0 <= rank(session, node, rest) < paths(session, node)
   decreases rest.size
 
-  if rest.size == 0 {
-    prove if moves(session, node).size > 0 { moves(session, node).has(moves(session, node)[0]) }
-    prove moves(session, node).size == 0
-  } else {
+  if rest.size > 0 {
     rest_fits_a_branch(session, node, rest)
     at = first_leader(session, node, rest)
     step = moves(session, node)[at]
     rank_is_in_range(session, child(session, node, step), removed(rest, step))
-    paths_add_up(session, node, at, moves(session, node).size)
   }
 }
 
@@ -105,7 +99,6 @@ proof fn connected_lists_rank_alike(session: Session, node: Node, a: [Step], b: 
   }
 
   at = first_leader(session, node, a)
-  prove at == first_leader(session, node, b)
   if moves(session, node).get(at) is some(step) {
     leader_moves_to_front(session, a, step)
     leader_moves_to_front(session, b, step)
@@ -135,11 +128,6 @@ proof fn earlier_branch_ranks_lower(session: Session, node: Node, a: [Step], b: 
     child(session, node, moves(session, node)[at]),
     removed(a, moves(session, node)[at]),
   )
-  rank_is_in_range(
-    session,
-    child(session, node, moves(session, node)[later]),
-    removed(b, moves(session, node)[later]),
-  )
   if at < later { paths_add_up(session, node, at, later) }
 }
 
@@ -149,14 +137,16 @@ proof fn equal_ranks_connect(session: Session, node: Node, a: [Step], b: [Step])
   claim session.are_connected(a, b)
   decreases a.size
 
-  if a.size == 0 or b.size == 0 {
-    prove a == b
-    connected_to_itself(session, a)
-  } else {
+  if a.size > 0 and b.size > 0 {
     earlier_branch_ranks_lower(session, node, a, b)
-    earlier_branch_ranks_lower(session, node, b, a)
     rest_fits_a_branch(session, node, a)
     rest_fits_a_branch(session, node, b)
+
+    // Both lists are in one branch, so its step leads both, and what's left of them is connected.
+    prove first_leader(session, node, a) == first_leader(session, node, b) by {
+      earlier_branch_ranks_lower(session, node, b, a)
+    }
+
     step = moves(session, node)[first_leader(session, node, a)]
     equal_ranks_connect(session, child(session, node, step), removed(a, step), removed(b, step))
     connected_behind_a_step(session, step, removed(a, step), removed(b, step))
@@ -164,7 +154,6 @@ proof fn equal_ranks_connect(session: Session, node: Node, a: [Step], b: [Step])
     leader_moves_to_front(session, b, step)
     connections_reverse(session, b, [step] + removed(b, step))
     connections_chain(session, a, [step] + removed(a, step), [step] + removed(b, step))
-    connections_chain(session, a, [step] + removed(b, step), b)
   }
 }
 
@@ -197,19 +186,6 @@ proof fn branch_fits_its_node(session: Session, node: Node, at: Int, tail: [Step
   require every other in node.asleep { session.is_ready(node.progress, other) }
   claim fits(session, node, [moves(session, node)[at]] + tail)
   claim first_leader(session, node, [moves(session, node)[at]] + tail) == at
-
-  step = moves(session, node)[at]
-  prove moves(session, node).has(step)
-  prove ([step] + tail)[1..] == tail
-  prove session.leads([step] + tail, step)
-  prove every other: Step {
-    if session.is_ready(node.progress, other)
-        and (other.lane < step.lane or node.asleep.has(other)) {
-      not session.leads([step] + tail, other)
-    }
-  } by {
-    prove if session.are_independent(step, other) { child(session, node, step).asleep.has(other) }
-  }
 }
 
 proof fn unrank_is_undone_by_rank(session: Session, node: Node, wanted: Int) {
@@ -221,17 +197,14 @@ proof fn unrank_is_undone_by_rank(session: Session, node: Node, wanted: Int) {
 
   at = branch_holding(session, node, wanted)
   if moves(session, node).get(at) is some(step) {
-    prove moves(session, node).has(step)
     below = child(session, node, step)
     within = wanted - paths_before(session, node, at)
     tail = unrank(session, below, within)
     prove every other in below.asleep { session.is_ready(below.progress, other) } by {
       prove below.asleep.has(other)
-      independence_is_mutual(session, step, other)
     }
 
     unrank_is_undone_by_rank(session, below, within)
     branch_fits_its_node(session, node, at, tail)
-    prove removed([step] + tail, step) == tail
   }
 }

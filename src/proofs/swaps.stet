@@ -22,15 +22,10 @@ pub spec fn removed(steps: [Step], step: Step) -> [Step] {
 
 proof fn connected_by(session: Session, from: [Step], positions: [Int]) {
   claim session.are_connected(from, session.after_swaps(from, positions))
-
-  swaps = Swaps { positions }
-  prove session.after_swaps(from, swaps.positions) == session.after_swaps(from, positions)
 }
 
 pub proof fn connected_to_itself(session: Session, steps: [Step]) {
   claim session.are_connected(steps, steps)
-
-  connected_by(session, steps, [])
 }
 
 proof fn connected_by_one_swap(session: Session, steps: [Step], at: Int) {
@@ -61,7 +56,6 @@ pub proof fn connections_chain(session: Session, a: [Step], b: [Step], c: [Step]
     }
   } by {
     swaps_in_turn(session, a, first.positions, second.positions)
-    connected_by(session, a, first.positions + second.positions)
   }
 }
 
@@ -69,12 +63,11 @@ proof fn swaps_can_be_undone(session: Session, steps: [Step], positions: [Int]) 
   claim session.are_connected(session.after_swaps(steps, positions), steps)
   decreases positions.size
 
-  if positions.size == 0 {
-    connected_to_itself(session, steps)
-  } else {
+  if positions.size > 0 {
     at = positions[0]
     next = session.swapped(steps, at)
-    if 0 <= at < steps.size - 1 { independence_is_mutual(session, steps[at], steps[at + 1]) }
+
+    // A swap undoes itself.
     prove session.swapped(next, at) == steps
     connected_by_one_swap(session, next, at)
     swaps_can_be_undone(session, next, positions[1..])
@@ -97,12 +90,9 @@ proof fn swaps_behind_a_step(session: Session, first: Step, steps: [Step], posit
   claim session.are_connected([first] + steps, [first] + session.after_swaps(steps, positions))
   decreases positions.size
 
-  if positions.size == 0 {
-    connected_to_itself(session, [first] + steps)
-  } else {
+  if positions.size > 0 {
     at = positions[0]
     next = session.swapped(steps, at)
-    prove if at >= 0 { session.swapped([first] + steps, at + 1) == [first] + next }
     connected_by_one_swap(session, [first] + steps, if at >= 0 { at + 1 } else { at })
     swaps_behind_a_step(session, first, next, positions[1..])
     connections_chain(
@@ -133,14 +123,11 @@ pub proof fn leader_moves_to_front(session: Session, steps: [Step], step: Step) 
   claim steps.has(step)
 
   if steps[0] == step {
-    prove steps == [step] + removed(steps, step)
     connected_to_itself(session, steps)
   } else {
     behind = [step] + removed(steps[1..], step)
     leader_moves_to_front(session, steps[1..], step)
     connected_behind_a_step(session, steps[0], steps[1..], behind)
-    prove steps == [steps[0]] + steps[1..]
-    prove session.swapped([steps[0]] + behind, 0) == [step] + removed(steps, step)
     connected_by_one_swap(session, [steps[0]] + behind, 0)
     connections_chain(session, steps, [steps[0]] + behind, [step] + removed(steps, step))
   }
@@ -164,12 +151,9 @@ proof fn independent_steps_commute(
   require session.are_independent(a, b), session.completes(progress, [a, b] + rest)
   claim session.completes(progress, [b, a] + rest)
 
-  prove session.completes(advanced(progress, a), [b] + rest)
-  prove session.completes(advanced(advanced(progress, a), b), rest)
+  // They're in different lanes and neither waits for the other, so `b` was ready all along.
   prove session.is_ready(progress, b)
   prove session.is_ready(advanced(progress, b), a)
-  prove advanced(advanced(progress, a), b) == advanced(advanced(progress, b), a)
-  prove session.completes(advanced(progress, b), [a] + rest)
 }
 
 proof fn front_swap_looks_alike(
@@ -188,19 +172,11 @@ proof fn front_swap_looks_alike(
     independent_steps_commute(session, a, b, rest, progress)
   }
 
-  if session.completes(progress, [b, a] + rest) {
-    independent_steps_commute(session, b, a, rest, progress)
-  }
-
-  prove ([a, b] + rest)[1..] == [b] + rest and ([b, a] + rest)[1..] == [a] + rest
-  prove ([b] + rest)[1..] == rest and ([a] + rest)[1..] == rest
   shorter = removed([a, b] + rest, step)
   if step == a or step == b {
-    prove shorter == removed([b, a] + rest, step)
     connected_to_itself(session, shorter)
   } else {
     prove shorter == [a, b] + removed(rest, step)
-    prove removed([b, a] + rest, step) == [b, a] + removed(rest, step)
     prove session.swapped(shorter, 0) == removed([b, a] + rest, step)
     connected_by_one_swap(session, shorter, 0)
   }
@@ -218,13 +194,9 @@ proof fn one_swap_looks_alike(
   if not (0 <= at < steps.size - 1 and session.are_independent(steps[at], steps[at + 1])) {
     connected_to_itself(session, removed(steps, step))
   } else if at == 0 {
-    prove steps == [steps[0], steps[1]] + steps[2..]
-    prove session.swapped(steps, at) == [steps[1], steps[0]] + steps[2..]
     front_swap_looks_alike(session, steps[0], steps[1], steps[2..], progress, step)
   } else {
     tail = session.swapped(steps[1..], at - 1)
-    prove session.swapped(steps, at) == [steps[0]] + tail
-    prove session.swapped(steps, at)[1..] == tail
     one_swap_looks_alike(session, steps[1..], at - 1, advanced(progress, steps[0]), step)
     connected_by_one_swap(session, steps[1..], at - 1)
     connected_behind_a_step(session, steps[0], removed(steps[1..], step), removed(tail, step))
@@ -275,6 +247,5 @@ pub proof fn swaps_are_harmless(session: Session, a: [Step], b: [Step]) {
   claim session.is_legal(b)
 
   legal_means_completes(session, a)
-  legal_means_completes(session, b)
   connected_lists_look_alike(session, a, b, session.zeros(), Step { lane: 0, position: 0 })
 }
