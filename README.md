@@ -40,8 +40,8 @@ line, a file that can't be read or output that can't be written.
 | `independent a1 a2 \| bob \| x` | Steps on different sides of a bar can't affect each other. A user's name stands for all their steps. |
 
 Any other two steps are taken to affect each other, and so are two that a user's order or a message
-ties together. Lines may come in any order, and `#` starts a comment. A name is any word without
-`:`, `|`, `,`, `#` or `->`.
+ties together. Lines may come in any order, and a word that begins with `#` starts a comment. A name
+is any other word without `:`, `|`, `,` or `->`.
 
 ## A log
 

@@ -12,9 +12,18 @@ pub fn Line.mistake(self, take message: Text) -> Mistake { Mistake { line: @numb
 pub fn split(file: Str) -> List<Line> {
   var found = List<Line>()
   for index, line in file.trim_prefix("\u{feff}").lines() {
-    (text, _) = line.cut('#')
+    text = without_comment(line)
     if not text.is_blank() { found.push(Line { number: index + 1, text: text.trim() }) }
   }
 
   found
+}
+
+// Only a # that begins a word starts a comment, so that a name such as edit#1 isn't cut short.
+fn without_comment(line: Str) -> Str {
+  for at, byte in line.bytes {
+    if byte == '#' and (at == 0 or line[at - 1].is_space()) { return line[..at] }
+  }
+
+  line
 }

@@ -44,12 +44,17 @@ fn keyword_and_rest(line: Line) -> (Str, Str) {
 
 fn is_name(word: Str) -> Bool {
   not word.contains("->")
-    and word.chars.all(c => c is not ':' | '|' | ',' and not c.is_unsafe_to_print())
+    and not word.starts_with("#")
+    and word.chars.all(
+      c => c is not ':' | '|' | ',' and not c.is_space() and not c.is_unsafe_to_print()
+    )
 }
 
 fn Draft.declare(edit self, line: Line, name: Str, meaning: Meaning) {
   if not is_name(name) {
-    fail line.mistake("'{name}' can't be a name: it has : | , -> or a control character")
+    fail line.mistake(
+      "'{name}' can't be a name: it has : | , -> an invisible character or a leading #"
+    )
   }
 
   if @names.has(name) { fail line.mistake("the name '{name}' is used twice") }

@@ -37,6 +37,15 @@ test "comments, blank lines, tabs, CR LF and a byte-order mark are ignored" {
   expect session.lanes.map(lane => lane.map(step => step.name).join(" ")) == ["é1 é2", ""]
 }
 
+test "a # inside a name doesn't start a comment" {
+  expect parse("user p: edit#1 edit#2 #3").lanes[0].map(step => step.name) == ["edit#1", "edit#2"]
+}
+
+test "a name that a log couldn't spell, or that looks like two, is refused" {
+  file = each("user p:#1", "user p: a\u{a0}b", "user p: a\u{1b}b")
+  expect complaint(file).contains("can't be a name")
+}
+
 test swaps {
   "user p: a b\nuser q: c d"                                  => ""
   "user p: a b\nuser q: c d\nindependent d | a"               => "a/d"
@@ -58,8 +67,8 @@ test complaint {
   "user p: a a"                      => "1: the name 'a' is used twice"
   "user p: a\nuser p: b"             => "2: the name 'p' is used twice"
   "user p: p"                        => "1: the name 'p' is used twice"
-  "user p: a, b"                     => "1: 'a,' can't be a name: it has : | , -> or a control character"
-  "user p: a->b"                     => "1: 'a->b' can't be a name: it has : | , -> or a control character"
+  "user p: a, b"                     => "1: 'a,' can't be a name: it has : | , -> an invisible character or a leading #"
+  "user p: a->b"                     => "1: 'a->b' can't be a name: it has : | , -> an invisible character or a leading #"
   "user p: a b\nmessage a b"         => "2: expected 'message STEP -> STEP...'"
   "user p: a b\nmessage a ->"        => "2: expected 'message STEP -> STEP...'"
   "user p: a b\nmessage a b -> b"    => "2: expected 'message STEP -> STEP...'"
