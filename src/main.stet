@@ -18,7 +18,11 @@ type Command =
   | list(session: cli.File, Part)  // print every class, or one machine's share
   | identify(session: cli.File, log: cli.FileOrDash, Logged)  // find the class of a logged run
 
-type Numbers = List<Nat> where it.size > 0
+type Numbers = List<Digits> where it.size > 0
+
+// The command line would only read a Nat of up to 5,000 digits, and a count may have more.
+type Digits = Text
+  where not it.is_empty() and it.bytes.all(byte => byte.is_digit()), "must be a whole number"
 
 data Fleet {
   machines: Machine,  // how many machines there are
@@ -65,7 +69,10 @@ fn class_line(classes: Classes, number: Nat) -> Text {
   "{number}: {steps.join(" ")}\n"
 }
 
-fn show(classes: Classes, numbers: [Nat]) {
+fn show(classes: Classes, arguments: [Digits]) {
+  numbers = arguments.map(
+    digits => Nat.parse_decimal(digits, system.no_limit) else panic("it has only digits")
+  )
   if numbers.first_where(number => not classes.has_number(number)) is some(number) {
     fail Refusal { message: "there's no class {number}: they go from 1 to {classes.count()}" }
   }

@@ -41,3 +41,17 @@ printf 'machine 1: 1-1\nmachine 2: 2-3\n' | diff - out
 "$PROGRAM" identify long log --partial | diff - second
 seq -f a%.0f 601 100000 >> log
 "$PROGRAM" identify long log | diff - second
+
+# Two users race once in each of 18,000 rounds, so the count is 2^18000, which has 5,419 digits.
+awk 'BEGIN {
+  n = 18000
+  printf "user ann:"; for (i = 1; i <= n; i++) printf " a%d sync%d", i, i; print ""
+  printf "user bob:"; for (i = 1; i <= n; i++) printf " b%d", i; print ""
+  for (i = 1; i <= n; i++) print "message b" i " -> sync" i
+  for (i = 1; i < n; i++) print "message sync" i " -> b" i + 1
+}' > rounds
+count=$("$PROGRAM" count rounds | sed -n 's/^classes: //p')
+[ ${#count} -eq 5419 ]
+"$PROGRAM" show rounds "$count" > last
+grep -q ': b1 a1 sync1 b2 a2 sync2 ' last
+cut -d: -f2 last | "$PROGRAM" identify rounds - | diff - last
