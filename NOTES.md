@@ -5,6 +5,8 @@
   a `user` line keeps its place there. One on an `arrivals` line may come at any time after it's sent.
 - **What if two steps are called independent, but one has to come first?** The order wins. They're
   never swapped, since the result wouldn't be a legal schedule.
+- **What's the class of a log that stops at the failure?** It may fit several. `identify` refuses
+  it unless it's given `--partial`, so that a log which was cut short can't pass for a whole one.
 
 ## Rules that must always hold
 1. No schedule delivers a message before it is sent.
@@ -13,3 +15,17 @@
 4. Every number from 1 to the count names a class, and the schedule printed for it is in that class.
 5. The machines' shares cover every number once.
 6. A log that couldn't have happened is never given a number.
+
+## Other rules
+- A session is refused if it has no steps, if it deadlocks, or if no message arrives at a step on an
+  `arrivals` line. A deadlock's message names the steps that wait for each other.
+- Users and steps can't share a name, and a user has one line, which may have no steps.
+- A name can't have a control character or a Unicode space in it.
+- A step at which several messages arrive waits for all of them.
+- Classes are numbered in the order of their representatives, compared step by step. Steps are
+  ranked as the `user` and `arrivals` lines list them, and a representative is its class's first
+  schedule in that order.
+- A share is a run of consecutive numbers. With more machines than classes, some get `none`, and
+  `list` prints nothing for them and exits with 0.
+- `show` prints nothing if any of its numbers doesn't exist.
+- A label such as `7:` at the start of a log is ignored, so a line from `show` or `list` is a log.

@@ -58,3 +58,26 @@ Numbers have no limit, and the schedules are counted without being listed. Time 
 grow exponentially with how many steps can be under way at once. When every edit goes to every
 other user, three users with three edits each (554 million classes) take 0.1 s. Four users with two
 edits each (2.4 trillion classes) take about 20 s and 1.4 GB.
+
+## What's proved, and what's tested
+
+These are proved for every session, once its file has been read:
+
+- A representative has every step once, keeps each user's steps in order, and never delivers a
+  message before it's sent.
+- Two legal schedules get the same number exactly when swaps of independent neighbors connect them.
+- Every legal schedule gets a number from 1 to the count of classes, and each such number's
+  representative gets that number back. So the count of classes is exact.
+- A log that isn't a legal schedule gets no number. With `--partial`, the class that's found has a
+  legal schedule which begins as the log does.
+- Every number is in exactly one machine's share, and the shares' sizes differ by at most one.
+
+The proofs are about the answers that the program gives. They don't show that it always finishes.
+
+The rest is only tested: reading session files and logs, finding deadlocks, the command line and
+what it prints (including that `list` goes through all of a share), the count of legal schedules,
+and that `--partial` accepts every possible beginning and counts the classes that fit. The tests
+compare the counts and the numbering with a model that lists every schedule of a small session and
+tries every swap.
+
+The program takes your word for which steps are independent.

@@ -55,6 +55,21 @@ test "each of the model's classes has exactly one representative" (seed: u64) {
   expect not classes.has_number(nat(0)) and not classes.has_number(nat(expected.size + 1))
 }
 
+test "a representative is its class's first schedule, and they're numbered in order" (seed: u64) {
+  world = World(seed)
+  classes = Classes(session_file.parse(world.file()))
+  declared = world.users[0] + world.arrivals + world.users[1..].flat_map(steps => copy steps)
+  var firsts = List<List<Int>>()
+  for class in world.classes() {
+    ranked = class.map(schedule => schedule.filter_map(step => declared.find(step)))
+    firsts.push(ranked.sorted()[0])
+  }
+
+  for at, first in firsts.sorted() {
+    expect shown(classes, nat(at + 1)) == model.names(first.map(place => declared[place]))
+  }
+}
+
 test "the last of a huge number of classes has the last user going first" {
   classes = Classes(session_file.parse(two_users(70)))
   expect shown(classes, nat(1)).starts_with("a0 a1 a2 ")
