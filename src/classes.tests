@@ -58,7 +58,7 @@ test "each of the model's classes has exactly one representative" (seed: u64) {
 test "a representative is its class's first schedule, and they're numbered in order" (seed: u64) {
   world = World(seed)
   classes = Classes(session_file.parse(world.file()))
-  declared = world.users[0] + world.arrivals + world.users[1..].flat_map(steps => copy steps)
+  declared = world.declared()
   var firsts = List<List<Int>>()
   for class in world.classes() {
     ranked = class.map(schedule => schedule.filter_map(step => declared.find(step)))

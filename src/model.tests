@@ -2,62 +2,115 @@
 // classes by trying every swap. It calls none of the program's code.
 import random
 
-// The steps are the numbers below `size`, and step 3 is named s3.
+// The steps are the numbers below `size`. Step 3 is named s3, and user 3 is named u3.
 pub data World {
   size: Int,
   users: List<List<Int>>,
-  arrivals: List<Int>,
-  messages: List<(Int, Int)>,
-  independent: List<(Int, Int)>,
+  messages: List<(Int, Int)> = [],
+  independent: Set<(Int, Int)> = Set(),
+  lines: List<FileLine> = [],
 }
+
+// A line of the world's session file, with the steps that it declares.
+pub data FileLine { text: Text, steps: List<Int> = [] }
 
 // Makes up a session of up to seven steps that can run to its end.
 pub fn World.new(seed: u64) -> World {
   var rng = random.new(seed)
-  size = 1 + max(rng.below(7), rng.below(7))
-  user_count = 1 + rng.below(4)
-  var world = World {
-    size,
-    users: List.filled(user_count, []),
-    arrivals: [],
-    messages: [],
-    independent: [],
-  }
+  World.draw(edit rng, 1 + max(rng.below(7), rng.below(7)))
+}
 
-  // Steps only wait for lower ones, which rules out a deadlock.
+// Makes up a session of this many steps that can run to its end.
+pub fn World.draw(edit rng: random.Rng, size: Int) -> World {
+  var world = World { size, users: List.filled(1 + rng.below(4), []) }
+  world.draw_steps(edit rng)
   independence = rng.below(5)
   for step in 0..size {
-    is_arrival = step > 0 and rng.below(4) == 0
-    if is_arrival {
-      world.arrivals.push(step)
-    } else {
-      world.users[rng.below(user_count)].push(step)
-    }
-
-    if is_arrival { world.messages.push((rng.below(step), step)) }
     for other in 0..step {
-      if rng.below(10) == 0 { world.messages.push((other, step)) }
-      if rng.below(4) < independence { world.independent.push((other, step)) }
+      if rng.below(4) < independence {
+        world.independent.add((other, step))
+        world.lines.push(FileLine { text: "independent s{other} | s{step}" })
+      }
     }
   }
 
-  rng.shuffle(edit world.arrivals)
+  for _ in 0..rng.below(3) { world.draw_sides(edit rng) }
+  rng.shuffle(edit world.lines)
   world
+}
+
+// Steps only wait for lower ones, which rules out a deadlock.
+fn World.draw_steps(edit self, edit rng: random.Rng) {
+  var arrivals = List<Int>(), sent = List.filled(@size, List<Int>())
+  for step in 0..@size {
+    if step > 0 and rng.below(4) == 0 {
+      arrivals.push(step)
+      sent[rng.below(step)].push(step)
+    } else {
+      @users[rng.below(@users.size)].push(step)
+    }
+
+    for other in 0..step {
+      if rng.below(max(@size, 10)) == 0 { sent[other].push(step) }
+    }
+  }
+
+  for user, steps in @users {
+    @lines.push(FileLine { text: "user u{user}: {names(steps)}", steps })
+  }
+
+  rng.shuffle(edit arrivals)
+  split = rng.below(arrivals.size + 1)
+  for steps in [arrivals[..split], arrivals[split..]] {
+    @lines.push(FileLine { text: "arrivals: {names(steps)}", steps })
+  }
+
+  for from, targets in sent {
+    for to in targets.chunks(1 + rng.below(4)) { @add_message(from, to) }
+  }
+}
+
+pub fn World.add_message(edit self, from: Int, to: [Int]) {
+  for arrival in to { @messages.push((from, arrival)) }
+  @lines.push(FileLine { text: "message s{from} -> {names(to)}" })
+}
+
+// Adds an `independent` line with two to four sides, each with the names of a few steps or users.
+fn World.draw_sides(edit self, edit rng: random.Rng) {
+  var sides = List<Text>(), earlier = List<Int>()
+  for _ in 0..2 + rng.below(3) {
+    var words = List<Text>(), steps = List<Int>()
+    for _ in 0..1 + rng.below(3) {
+      (user, step) = (rng.below(@users.size), rng.below(@size))
+      is_user = rng.below(3) == 0
+      words.push(if is_user { "u{user}" } else { "s{step}" })
+      if is_user { steps.extend(@users[user]) } else { steps.push(step) }
+    }
+
+    for a in earlier {
+      for b in steps { @independent.add((a, b)) }
+    }
+
+    earlier.extend(steps)
+    sides.push(words.join(" "))
+  }
+
+  @lines.push(FileLine { text: "independent {sides.join(" | ")}" })
 }
 
 pub fn names(steps: [Int]) -> Text { steps.map(step => "s{step}").join(" ") }
 
-pub fn World.file(self) -> Text {
-  var file = ""
-  for user, steps in @users {
-    if user == 1 { file.add("arrivals: {names(@arrivals)}\n") }
-    file.add("user u{user}: {names(steps)}\n")
-  }
+pub fn World.file(self) -> Text { @lines.map(line => "{line.text}\n").join("") }
 
-  if @users.size == 1 { file.add("arrivals: {names(@arrivals)}\n") }
-  for (from, to) in @messages { file.add("message s{from} -> s{to}\n") }
-  for (a, b) in @independent { file.add("independent s{a} | s{b}\n") }
-  file
+// Returns the steps in the order that the file declares them.
+pub fn World.declared(self) -> List<Int> { @lines.flat_map(line => copy line.steps) }
+
+fn World.is_declared_independent(self, a: Int, b: Int) -> Bool {
+  @independent.has((a, b)) or @independent.has((b, a))
+}
+
+pub fn World.can_swap(self, a: Int, b: Int) -> Bool {
+  a != b and @is_declared_independent(a, b) and not @must_precede(a, b) and not @must_precede(b, a)
 }
 
 fn World.must_precede(self, a: Int, b: Int) -> Bool {
@@ -93,8 +146,7 @@ pub fn World.classes(self) -> List<List<List<Int>>> {
         var swapped = copy class[explored]
         swapped.swap(at - 1, at)
         (a, b) = (swapped[at - 1], swapped[at])
-        is_harmless = @independent.has((a, b)) or @independent.has((b, a))
-        if is_harmless and unseen.swap_remove(swapped) { class.push(swapped) }
+        if @is_declared_independent(a, b) and unseen.swap_remove(swapped) { class.push(swapped) }
       }
 
       explored += 1

@@ -1,3 +1,6 @@
+import random
+import ./model { World }
+
 // Returns what's wrong with a file, after the number of its line.
 fn complaint(file: Str) -> Text {
   _ = parse(file) catch mistake {
@@ -7,14 +10,20 @@ fn complaint(file: Str) -> Text {
   "accepted"
 }
 
-// Lists each pair of steps that can swap, in the order that the steps were declared.
-fn swaps(file: Str) -> Text {
-  session = parse(file)
-  var steps = List<Step>(), pairs = List<Text>()
+fn all_steps(session: Session) -> List<Step> {
+  var steps = List<Step>()
   for lane, infos in session.lanes {
     for position in 0..infos.size { steps.push(Step { lane, position }) }
   }
 
+  steps
+}
+
+// Lists each pair of steps that can swap, in the order that the steps were declared.
+fn swaps(file: Str) -> Text {
+  session = parse(file)
+  steps = all_steps(session)
+  var pairs = List<Text>()
   for at, a in steps {
     for b in steps[at..] {
       expect session.can_swap(a, b) == session.can_swap(b, a)
@@ -55,6 +64,22 @@ test swaps {
   "user p: a\nuser q: b\nuser r: c\nindependent a|b\nindependent b|c" => "a/b b/c"
   "user p: a b\nindependent p | p"                            => ""
   "user p: a b\nuser q: c\nmessage a -> c\nindependent p | q" => "b/c"
+}
+
+// The largest size needs more than one word of a BitSet.
+test "a session has the messages and the independent pairs of its file, and no others" (seed: u64) {
+  var rng = random.new(seed)
+  world = World.draw(edit rng, [3, 8, 20, 70][rng.below(4)])
+  session = parse(world.file())
+  steps = all_steps(session)
+  declared = world.declared()
+  expect session.names(steps).join(" ") == model.names(declared)
+  for i, a in steps {
+    for j, b in steps {
+      expect session.info(b).senders.has(a) == world.messages.has((declared[i], declared[j]))
+      expect session.can_swap(a, b) == world.can_swap(declared[i], declared[j])
+    }
+  }
 }
 
 test complaint {
