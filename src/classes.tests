@@ -133,3 +133,36 @@ test "a run that stopped early fits the classes that have a schedule with that b
     expect fitting.any(class => identified(classes, class[0]) == found.example)
   }
 }
+
+// Makes up a session that has too many schedules to list.
+fn larger_world(edit rng: random.Rng) -> World { World.draw(edit rng, 8 + rng.below(7)) }
+
+test "a larger session's counts match the model's, before and after each step" (seed: u64) {
+  var rng = random.new(seed), known = Map<List<Int>, model.Counts>()
+  world = larger_world(edit rng)
+  expected = world.counts_after([], edit known)
+  expect counts(world.file()) == "{expected.schedules} {expected.classes}"
+
+  classes = Classes(session_file.parse(world.file()))
+  schedule = world.any_schedule(edit rng)
+  for size in 1..=world.size {
+    log = log_file.parse(classes.session, model.names(schedule[..size]))
+    expect classes.candidates(log.steps).count
+      == nat(world.counts_after(schedule[..size], edit known).classes)
+  }
+}
+
+test "in a larger session, a swap keeps the number exactly when it's harmless" (seed: u64) {
+  var rng = random.new(seed)
+  world = larger_world(edit rng)
+  classes = Classes(session_file.parse(world.file()))
+  schedule = world.any_schedule(edit rng)
+  number = identified(classes, schedule) else panic("a legal schedule was refused")
+  for at in 1..world.size {
+    var swapped = copy schedule
+    swapped.swap(at - 1, at)
+    found = identified(classes, swapped)
+    expect (found is none) == world.must_precede(schedule[at - 1], schedule[at])
+    expect (found == number) == world.can_swap(schedule[at - 1], schedule[at])
+  }
+}

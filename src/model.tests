@@ -1,5 +1,6 @@
-// A slow model, written from SPEC.md, for small sessions. It lists every schedule, and finds the
-// classes by trying every swap. It calls none of the program's code.
+// A slow model, written from SPEC.md. For a small session it lists every schedule, and finds the
+// classes by trying every swap. For a larger one it only counts. It calls none of the program's
+// code.
 import random
 
 // The steps are the numbers below `size`. Step 3 is named s3, and user 3 is named u3.
@@ -113,9 +114,16 @@ pub fn World.can_swap(self, a: Int, b: Int) -> Bool {
   a != b and @is_declared_independent(a, b) and not @must_precede(a, b) and not @must_precede(b, a)
 }
 
-fn World.must_precede(self, a: Int, b: Int) -> Bool {
+pub fn World.must_precede(self, a: Int, b: Int) -> Bool {
   @messages.has((a, b))
     or @users.any(steps => steps.find(a) is some(i) and steps.find(b) is some(j) and i < j)
+}
+
+pub fn World.ready_after(self, done: [Int]) -> List<Int> {
+  List.filled_by(@size, step => step).filter(step => {
+    not done.has(step)
+      and every other in 0..@size { done.has(other) or not @must_precede(other, step) }
+  })
 }
 
 pub fn World.schedules(self) -> List<List<Int>> {
@@ -123,10 +131,7 @@ pub fn World.schedules(self) -> List<List<Int>> {
   for _ in 0..@size {
     var longer = List<List<Int>>()
     for start in schedules {
-      for step in 0..@size {
-        is_ready = every other in 0..@size { start.has(other) or not @must_precede(other, step) }
-        if is_ready and not start.has(step) { longer.push(start + [step]) }
-      }
+      for step in @ready_after(start) { longer.push(start + [step]) }
     }
 
     schedules = longer
@@ -156,4 +161,40 @@ pub fn World.classes(self) -> List<List<List<Int>>> {
   }
 
   classes
+}
+
+pub data Counts { schedules: Int, classes: Int }
+
+// Counts the ways to finish after some steps, without listing them. A class may begin with any of
+// several ready steps, if those are all independent. So the classes are counted by inclusion and
+// exclusion over such groups, which has nothing in common with the program's search.
+pub fn World.counts_after(self, done: [Int], edit known: Map<List<Int>, Counts>) -> Counts {
+  if done.size == @size { return Counts { schedules: 1, classes: 1 } }
+  if known.get(done.sorted()) is some(counts) { return counts }
+
+  var groups: List<List<Int>> = [[]], total = Counts { schedules: 0, classes: 0 }
+  for step in @ready_after(done) {
+    joined = groups.filter(group => group.all(other => @can_swap(step, other)))
+    groups.append(joined.map(group => group + [step]))
+  }
+
+  for group in groups[1..] {
+    rest = @counts_after(done + group, edit known)
+    if group.size == 1 { total.schedules += rest.schedules }
+    total.classes += if group.size % 2 == 1 { rest.classes } else { -rest.classes }
+  }
+
+  known[done.sorted()] = total
+  total
+}
+
+// Returns one of the schedules of a session that can run to its end.
+pub fn World.any_schedule(self, edit rng: random.Rng) -> List<Int> {
+  var schedule = List<Int>()
+  while schedule.size < @size {
+    ready = @ready_after(schedule)
+    schedule.push(ready[rng.below(ready.size)])
+  }
+
+  schedule
 }
