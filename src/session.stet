@@ -1,7 +1,7 @@
 // A session: its steps, which of them have to come first, and which can't affect each other.
 import bitset { BitSet }
 
-part proofs/legal, proofs/swaps
+part proofs/legal, proofs/running, proofs/swaps
 
 // A step is known by its place. A lane is a list of steps that happen in a fixed order: either one
 // user's steps, or a single arrival that isn't tied to any user's order.
@@ -36,6 +36,22 @@ spec fn keeps_lanes_in_order(steps: [Step]) -> Bool {
 
 pub spec fn Session.senders(self, step: Step) -> [Step] {
   if @has_step(step) { @lanes[step.lane][step.position].senders } else { [] }
+}
+
+pub spec data Schedule { steps: List<Step> }
+
+pub spec fn Session.has_schedule(self) -> Bool {
+  opaque
+  any schedule: Schedule { @is_legal(schedule.steps) }
+}
+
+// The other step sends this one a message, or comes before it in its lane.
+spec fn Session.waits_for(self, step: Step, other: Step) -> Bool {
+  @senders(step).has(other) or (other.lane == step.lane and other.position < step.position)
+}
+
+spec fn Session.is_chain(self, steps: [Step]) -> Bool {
+  every at in 1..steps.size { @waits_for(steps[at - 1], steps[at]) }
 }
 
 // Two steps are independent if either lists the other, and no lane or message puts them in order.
@@ -139,6 +155,9 @@ pub fn Session.next_step(self, progress: [Int], lane: Size) -> Step? {
 // Returns a step that has to send a message before this one can happen, and hasn't yet.
 pub fn Session.missing_sender(self, progress: [Int], step: Step) -> Step? {
   claim (result is none) == every sender in @senders(step) { has_happened(progress, sender) }
+  claim if result is some(sender) {
+    @senders(step).has(sender) and not has_happened(progress, sender)
+  }
 
   for sender in @info(step).senders {
     if not is_done(progress, sender) { return sender }
@@ -190,11 +209,26 @@ pub fn Session.replay(self, steps: [Step]) -> List<Int> {
 
 // Takes ready steps until there are none, and returns them in that order.
 pub fn Session.run_on(self, edit progress: List<Int>) -> List<Step> {
+  claim @can_run(old progress, result) and progress == progress_after(old progress, result)
+  claim @is_stopped(progress)
+
   var taken = List<Step>()
   loop {
+    invariant @can_run(old progress, taken) and progress == progress_after(old progress, taken)
+
     ready = @ready_steps(progress)
     if ready.is_empty() { return taken }
-    for step in ready { progress[step.lane] += 1 }
+    spec start = progress
+    for at, step in ready {
+      invariant @can_run(start, ready[..at]) and progress == progress_after(start, ready[..at])
+      invariant every later in at..ready.size { @is_ready(progress, ready[later]) }
+
+      proof runs_in_turn(self, start, ready[..at], [step])
+      prove ready[..at + 1] == ready[..at] + [step]
+      progress[step.lane] += 1
+    }
+
+    proof runs_in_turn(self, old progress, taken, ready)
     taken.append(ready)
   }
 }
@@ -202,17 +236,30 @@ pub fn Session.run_on(self, edit progress: List<Int>) -> List<Step> {
 // Returns steps that each wait for the next, while the last waits for the first. That's none if
 // the session can run to its end.
 pub fn Session.deadlock(self) -> List<Step>? {
+  claim (result is none) == @has_schedule()
+  claim if result is some(circle) { circle.size > 0 and @is_chain(circle + [circle[0]]) }
+
   var progress = @no_progress()
-  _ = @run_on(edit progress)
+  _run = @run_on(edit progress)
+  proof stopped_run_decides(self, _run)
+  prove @is_in_range(progress) by { runs_stay_in_range(self, @zeros(), _run) }
 
   var stuck_lane: Size? = none
   for lane in reverse 0..@lanes.size {
+    invariant (stuck_lane is none)
+      == every later in lane..@lanes.size { progress[later] == @lanes[later].size }
+    invariant if stuck_lane is some(stuck) {
+      stuck < @lanes.size and progress[stuck] < @lanes[stuck].size
+    }
+
     if @next_step(progress, lane) is not none { stuck_lane = lane }
   }
 
   // Every unfinished lane waits for a message from an unfinished lane, so this walk comes round.
   var lane = try stuck_lane, walk = List<Step>()
   loop {
+    invariant lane < @lanes.size and @is_chain(walk + [Step { lane, position: progress[lane] }])
+
     step = @next_step(progress, lane) else panic("a lane that owes a message isn't finished")
     if walk.find(step) is some(start) { return copy walk[start..] }
     walk.push(step)

@@ -13,6 +13,8 @@ type Draft {
 }
 
 pub fn parse(file: Str) -> Session {
+  claim if succeeds { result.has_schedule() }
+
   var draft = Draft {}
   statements = lines.split(file)
 
@@ -146,6 +148,12 @@ fn Draft.add_independence(edit self, line: Line, rest: Str) {
 }
 
 fn Draft.finish(take self) -> Session {
+  claim if succeeds { identical(result, @session) }
+  claim succeeds
+    == (@session.has_schedule()
+      and (any lane in @session.lanes { lane.size > 0 })
+      and every (step, _) in @arrivals { @session.senders(step).size > 0 })
+
   if @session.step_count() == 0 { fail Mistake { message: "the session has no steps" } }
 
   // If a forgotten `message` line went unnoticed, the arrival could come before it was sent.

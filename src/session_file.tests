@@ -114,3 +114,19 @@ test "a deadlock is refused, and the message names only the steps in the circle"
   expect complaint("user o: z\nuser p: a\nuser q: b\nmessage a -> b z\nmessage b -> a")
     == start + "a, which waits for b, which waits for a"
 }
+
+test "a drawn session is refused as a deadlock exactly when it has no schedule" (seed: u64) {
+  var rng = random.new(seed), world = World(seed)
+  for _ in 0..3 {
+    world.add_message(rng.below(world.size), [rng.below(world.size)])
+    verdict = complaint(world.file())
+    if verdict.strip_prefix("no schedule can finish, because it needs ") is some(chain) {
+      expect world.schedules().is_empty()
+      circle = chain.split_text(", which waits for ").map(name => name[1..].to_int() else -1)
+      expect circle.size == Set.of(circle).size + 1 and circle.first() == circle.last()
+      expect every at in 1..circle.size { world.must_precede(circle[at], circle[at - 1]) }
+    } else {
+      expect verdict == "accepted" and not world.schedules().is_empty()
+    }
+  }
+}

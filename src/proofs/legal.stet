@@ -54,7 +54,7 @@ pub spec fn Session.completes(self, progress: [Int], rest: [Step]) -> Bool {
   @is_ready(progress, rest[0]) and @completes(advanced(progress, rest[0]), rest[1..])
 }
 
-spec fn Session.is_in_range(self, progress: [Int]) -> Bool {
+pub spec fn Session.is_in_range(self, progress: [Int]) -> Bool {
   progress.size == @lanes.size
     and every lane in 0..@lanes.size { 0 <= progress[lane] <= @lanes[lane].size }
 }

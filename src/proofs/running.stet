@@ -1,0 +1,93 @@
+// Taking a step that's ready never rules out finishing. So to learn whether a session can finish,
+// it's enough to take ready steps until there are none.
+part of session
+
+// Each of the steps is ready in its turn.
+pub spec fn Session.can_run(self, progress: [Int], steps: [Step]) -> Bool {
+  if steps.size == 0 { return true }
+  @is_ready(progress, steps[0]) and @can_run(advanced(progress, steps[0]), steps[1..])
+}
+
+pub spec fn progress_after(progress: [Int], steps: [Step]) -> [Int] {
+  claim result.size == progress.size
+
+  if steps.size == 0 { progress } else { progress_after(advanced(progress, steps[0]), steps[1..]) }
+}
+
+pub spec fn Session.is_stopped(self, progress: [Int]) -> Bool {
+  every step: Step { not @is_ready(progress, step) }
+}
+
+pub proof fn runs_in_turn(session: Session, progress: [Int], first: [Step], second: [Step]) {
+  spec middle = progress_after(progress, first)
+  claim progress_after(progress, first + second) == progress_after(middle, second)
+  claim session.can_run(progress, first + second)
+    == (session.can_run(progress, first) and session.can_run(middle, second))
+  claim session.completes(progress, first + second)
+    == (session.can_run(progress, first) and session.completes(middle, second))
+
+  decreases first.size
+
+  if first.size > 0 {
+    prove (first + second)[1..] == first[1..] + second
+    runs_in_turn(session, advanced(progress, first[0]), first[1..], second)
+  }
+}
+
+pub proof fn runs_stay_in_range(session: Session, progress: [Int], run: [Step]) {
+  require session.is_in_range(progress), session.can_run(progress, run)
+  claim session.is_in_range(progress_after(progress, run))
+  decreases run.size
+
+  if run.size > 0 {
+    runs_stay_in_range(session, advanced(progress, run[0]), run[1..])
+  }
+}
+
+proof fn ready_step_can_go_first(session: Session, progress: [Int], rest: [Step], step: Step) {
+  require session.completes(progress, rest), session.is_ready(progress, step)
+  claim session.completes(advanced(progress, step), removed(rest, step))
+  decreases rest.size
+
+  if rest.size > 0 and rest[0] != step {
+    prove rest[0].lane != step.lane
+    prove session.is_ready(advanced(progress, rest[0]), step)
+    prove session.is_ready(advanced(progress, step), rest[0])
+    prove advanced(advanced(progress, step), rest[0]) == advanced(advanced(progress, rest[0]), step)
+    ready_step_can_go_first(session, advanced(progress, rest[0]), rest[1..], step)
+  }
+}
+
+// If there's any way to finish, a run only stops at the end.
+pub proof fn no_run_gets_stuck(session: Session, progress: [Int], rest: [Step], run: [Step]) {
+  require session.completes(progress, rest), session.can_run(progress, run)
+  require session.is_stopped(progress_after(progress, run))
+  claim session.is_end(progress_after(progress, run))
+  decreases run.size
+
+  if run.size > 0 {
+    ready_step_can_go_first(session, progress, rest, run[0])
+    no_run_gets_stuck(session, advanced(progress, run[0]), removed(rest, run[0]), run[1..])
+  } else if rest.size > 0 {
+    prove not session.is_ready(progress, rest[0])
+  }
+}
+
+// A run from the start that can't go on is a legal schedule, unless the session has none.
+pub proof fn stopped_run_decides(session: Session, run: [Step]) {
+  require session.can_run(session.zeros(), run)
+  require session.is_stopped(progress_after(session.zeros(), run))
+  claim session.is_legal(run) == session.is_end(progress_after(session.zeros(), run))
+  claim session.is_legal(run) == session.has_schedule()
+
+  legal_means_completes(session, run)
+  runs_in_turn(session, session.zeros(), run, [])
+  prove run + [] == run
+  prove if session.is_legal(run) { session.is_legal(Schedule { steps: run }.steps) }
+  prove every schedule: Schedule {
+    if session.is_legal(schedule.steps) { session.is_legal(run) }
+  } by {
+    legal_means_completes(session, schedule.steps)
+    no_run_gets_stuck(session, session.zeros(), schedule.steps, run)
+  }
+}
