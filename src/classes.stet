@@ -4,12 +4,13 @@
 import big { Nat }
 import ./search { Branch, Node, State, are_branches, child, moves, paths, paths_before, steps_left }
 import ./session {
-  Session, Step, Violation, connected_behind_a_step, connected_lists_look_alike,
-  connected_to_itself, connections_chain, connections_reverse, independence_is_mutual,
-  leader_moves_to_front, legal_means_completes, removed,
+  Schedule, Schedules, Session, Step, Violation, beginnings_can_run, connected_behind_a_step,
+  connected_lists_look_alike, connected_to_itself, connections_chain, connections_reverse,
+  independence_is_mutual, leader_moves_to_front, legal_means_completes, progress_after, removed,
+  runs_in_turn, same_beginning_is_ignored, stopped_run_decides,
 }
 
-part proofs/numbering
+part proofs/counting, proofs/numbering
 
 // `counts` has the number of finished paths below each state that the search can reach.
 pub type Classes { pub readonly session: Session, counts: Map<State, Nat> }
@@ -99,7 +100,9 @@ fn Classes.count_below(self, state: State) -> read Nat {
 
 pub fn Classes.count(self) -> Nat {
   claim result.value() == class_count(@session)
+  claim @session.has_class_count([], result.value())
 
+  proof paths_count_the_classes(@session, [])
   @count_below(search.start(@session))
 }
 
@@ -224,6 +227,8 @@ pub data Candidates { example: Nat, count: Nat }
 
 // Finds the classes that a run which stopped early could have ended in.
 pub fn Classes.candidates(self, beginning: [Step]) -> Candidates fails Violation {
+  claim succeeds == @session.can_begin(beginning)
+  claim if succeeds { @session.has_class_count(beginning, result.count.value()) }
   claim if succeeds {
     any whole: List<Step> {
       beginning.is_prefix_of(whole)
@@ -232,11 +237,14 @@ pub fn Classes.candidates(self, beginning: [Step]) -> Candidates fails Violation
     }
   }
 
+  proof beginnings_can_run(@session, beginning)
   var progress = @session.replay(beginning)
 
   // Two schedules that begin alike are in one class exactly when swaps connect their endings.
   root = State { progress, asleep: [] }
   count = count_paths(@session, root)[root]
-  schedule = beginning + @session.run_on(edit progress)
-  Candidates { example: @number_of(schedule), count }
+  proof paths_count_the_classes(@session, beginning)
+  ending = @session.run_on(edit progress)
+  proof stopped_run_continues(@session, beginning, ending)
+  Candidates { example: @number_of(beginning + ending), count }
 }

@@ -96,6 +96,39 @@ pub spec fn Session.are_connected(self, from: [Step], to: [Step]) -> Bool {
   any swaps: Swaps { @after_swaps(from, swaps.positions) == to }
 }
 
+pub spec fn Session.continues(self, beginning: [Step], schedule: [Step]) -> Bool {
+  beginning.is_prefix_of(schedule) and @is_legal(schedule)
+}
+
+// Some legal schedule begins with these steps.
+pub spec fn Session.can_begin(self, beginning: [Step]) -> Bool {
+  opaque
+  any whole: Schedule { @continues(beginning, whole.steps) }
+}
+
+pub spec data Schedules { all: List<List<Step>> }
+
+// Of the legal schedules that have this beginning, the picks have exactly one from each class.
+pub spec fn Session.is_one_of_each_class(self, beginning: [Step], picks: [[Step]]) -> Bool {
+  (every pick in picks { @continues(beginning, pick) })
+    and (every j in 0..picks.size {
+      every i in 0..j { not @are_connected(picks[i], picks[j]) }
+    })
+    and every whole: Schedule {
+      if @continues(beginning, whole.steps) {
+        any pick in picks { @are_connected(whole.steps, pick) }
+      }
+    }
+}
+
+// Exactly this many classes have a schedule with this beginning.
+pub spec fn Session.has_class_count(self, beginning: [Step], count: Int) -> Bool {
+  opaque
+  any picks: Schedules {
+    picks.all.size == count and @is_one_of_each_class(beginning, picks.all)
+  }
+}
+
 pub fn Session.has_step(self, step: Step) -> Bool {
   step.lane < @lanes.size and step.position < @lanes[step.lane].size
 }
@@ -190,11 +223,15 @@ pub type Violation =
 // Returns the progress after these steps. Fails unless they could happen in this order.
 pub fn Session.replay(self, steps: [Step]) -> List<Int> {
   claim @is_legal(steps) == (succeeds and @is_end(result))
+  claim succeeds == @can_run(@zeros(), steps)
+  claim if succeeds { result == progress_after(@zeros(), steps) }
 
   proof legal_means_completes(self, steps)
   var progress = @no_progress()
   for at, step in steps {
     invariant @is_legal(steps) == @completes(progress, steps[at..])
+    invariant @can_run(@zeros(), steps) == @can_run(progress, steps[at..])
+    invariant progress_after(@zeros(), steps) == progress_after(progress, steps[at..])
 
     if not @has_step(step) { fail Violation.unknown(at) }
     next = Step { lane: step.lane, position: progress[step.lane] }

@@ -91,3 +91,15 @@ pub proof fn stopped_run_decides(session: Session, run: [Step]) {
     no_run_gets_stuck(session, session.zeros(), schedule.steps, run)
   }
 }
+
+pub proof fn beginnings_can_run(session: Session, beginning: [Step]) {
+  claim if session.can_begin(beginning) { session.can_run(session.zeros(), beginning) }
+
+  prove every whole: Schedule {
+    if session.continues(beginning, whole.steps) { session.can_run(session.zeros(), beginning) }
+  } by {
+    prove whole.steps == beginning + whole.steps[beginning.size..]
+    legal_means_completes(session, whole.steps)
+    runs_in_turn(session, session.zeros(), beginning, whole.steps[beginning.size..])
+  }
+}

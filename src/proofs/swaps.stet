@@ -249,3 +249,21 @@ pub proof fn swaps_are_harmless(session: Session, a: [Step], b: [Step]) {
   legal_means_completes(session, a)
   connected_lists_look_alike(session, a, b, session.zeros(), Step { lane: 0, position: 0 })
 }
+
+pub proof fn same_beginning_is_ignored(session: Session, beginning: [Step], a: [Step], b: [Step]) {
+  claim session.are_connected(beginning + a, beginning + b) == session.are_connected(a, b)
+  decreases beginning.size
+
+  if beginning.size > 0 {
+    (first, rest) = (beginning[0], beginning[1..])
+    same_beginning_is_ignored(session, rest, a, b)
+    prove beginning + a == [first] + (rest + a) and beginning + b == [first] + (rest + b)
+    if session.are_connected(a, b) { connected_behind_a_step(session, first, rest + a, rest + b) }
+    if session.are_connected(beginning + a, beginning + b) {
+      prove removed(beginning + a, first) == rest + a and removed(beginning + b, first) == rest + b
+      connected_lists_look_alike(session, beginning + a, beginning + b, [], first)
+    }
+  } else {
+    prove beginning + a == a and beginning + b == b
+  }
+}
