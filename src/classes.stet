@@ -7,7 +7,7 @@ import ./session {
   Schedule, Schedules, Session, Step, Violation, beginnings_can_run, connected_behind_a_step,
   connected_lists_look_alike, connected_to_itself, connections_chain, connections_reverse,
   independence_is_mutual, leader_moves_to_front, legal_means_completes, progress_after, removed,
-  runs_in_turn, same_beginning_is_ignored, stopped_run_decides,
+  runs_in_turn, same_beginning_is_ignored, stopped_run_decides, strict_classes_count_schedules,
 }
 
 part proofs/counting, proofs/numbering
@@ -86,7 +86,7 @@ fn count_paths(session: Session, root: State) -> Map<State, Nat> {
 }
 
 pub fn Classes.new(take session: Session) -> Classes {
-  claim result.session == old session
+  claim identical(result.session, session)
 
   counts = count_paths(session, search.start(session))
   Classes { session, counts }
@@ -220,7 +220,14 @@ fn can_lead(session: Session, steps: [Step], step: Step) -> Bool {
 }
 
 // Returns the number of legal schedules. If nothing may swap, each is a class of its own.
-pub fn count_schedules(session: Session) -> Nat { Classes(session.without_independence()).count() }
+pub fn count_schedules(session: Session) -> Nat {
+  claim session.has_schedule_count(result.value())
+
+  strict = Classes(session.without_independence())
+  count = strict.count()
+  proof strict_classes_count_schedules(strict.session, session, count.value())
+  count
+}
 
 // One of the classes that have a schedule with a given beginning, and how many of them there are.
 pub data Candidates { example: Nat, count: Nat }

@@ -108,6 +108,21 @@ pub spec fn Session.can_begin(self, beginning: [Step]) -> Bool {
 
 pub spec data Schedules { all: List<List<Step>> }
 
+// The list has every legal schedule once, and nothing else.
+pub spec fn Session.is_every_schedule(self, listed: [[Step]]) -> Bool {
+  (every schedule in listed { @is_legal(schedule) })
+    and listed.all_distinct(schedule => schedule)
+    and every schedule: Schedule {
+      if @is_legal(schedule.steps) { listed.has(schedule.steps) }
+    }
+}
+
+// There are exactly this many legal schedules.
+pub spec fn Session.has_schedule_count(self, count: Int) -> Bool {
+  opaque
+  any listed: Schedules { listed.all.size == count and @is_every_schedule(listed.all) }
+}
+
 // Of the legal schedules that have this beginning, the picks have exactly one from each class.
 pub spec fn Session.is_one_of_each_class(self, beginning: [Step], picks: [[Step]]) -> Bool {
   (every pick in picks { @continues(beginning, pick) })
@@ -153,12 +168,16 @@ pub fn Session.can_swap(self, a: Step, b: Step) -> Bool {
   is_declared and not first.senders.has(b) and not second.senders.has(a)
 }
 
-pub fn Session.without_independence(take self) -> Session {
-  for edit lane in @lanes {
-    for edit step in lane { step.independent = BitSet.new() }
-  }
+pub fn Session.without_independence(self) -> Session {
+  claim result.is_strict_version_of(self)
 
-  self
+  Session {
+    lanes: @lanes.map(lane => lane.map(step => StepInfo {
+      name: step.name,
+      id: step.id,
+      senders: step.senders,
+    })),
+  }
 }
 
 // Returns the progress before any step. Progress is how many steps of each lane have happened.

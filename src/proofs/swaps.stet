@@ -267,3 +267,77 @@ pub proof fn same_beginning_is_ignored(session: Session, beginning: [Step], a: [
     prove beginning + a == a and beginning + b == b
   }
 }
+
+// It has the other's steps and messages, and no independent steps.
+pub spec fn Session.is_strict_version_of(self, other: Session) -> Bool {
+  every a: Step {
+    @has_step(a) == other.has_step(a)
+      and @senders(a) == other.senders(a)
+      and every b: Step { not @lists(a, b) }
+  }
+}
+
+proof fn strict_swaps_do_nothing(
+  strict: Session,
+  session: Session,
+  steps: [Step],
+  positions: [Int],
+) {
+  require strict.is_strict_version_of(session)
+  claim strict.after_swaps(steps, positions) == steps
+  decreases positions.size
+
+  if positions.size > 0 {
+    prove strict.swapped(steps, positions[0]) == steps
+    strict_swaps_do_nothing(strict, session, steps, positions[1..])
+  }
+}
+
+proof fn strict_classes_have_one_schedule(strict: Session, session: Session, a: [Step], b: [Step]) {
+  require strict.is_strict_version_of(session)
+  claim strict.are_connected(a, b) == (a == b)
+  claim strict.is_legal(a) == session.is_legal(a)
+
+  connected_to_itself(strict, a)
+  prove every swaps: Swaps { strict.after_swaps(a, swaps.positions) == a } by {
+    strict_swaps_do_nothing(strict, session, a, swaps.positions)
+  }
+}
+
+pub proof fn strict_classes_count_schedules(strict: Session, session: Session, count: Int) {
+  require strict.is_strict_version_of(session), strict.has_class_count([], count)
+  claim session.has_schedule_count(count)
+
+  prove every picks: Schedules {
+    if strict.is_one_of_each_class([], picks.all) { session.is_every_schedule(picks.all) }
+  } by {
+    strict_picks_are_every_schedule(strict, session, picks.all)
+  }
+}
+
+proof fn strict_picks_are_every_schedule(strict: Session, session: Session, picks: [[Step]]) {
+  require strict.is_strict_version_of(session), strict.is_one_of_each_class([], picks)
+  claim session.is_every_schedule(picks)
+
+  prove every pick in picks { session.is_legal(pick) } by {
+    strict_classes_have_one_schedule(strict, session, pick, pick)
+  }
+
+  prove every j in 0..picks.size {
+    every i in 0..j { picks[i] != picks[j] }
+  } by {
+    connected_to_itself(strict, picks[i])
+  }
+
+  prove every whole: Schedule {
+    if session.is_legal(whole.steps) { picks.has(whole.steps) }
+  } by {
+    strict_classes_have_one_schedule(strict, session, whole.steps, whole.steps)
+    prove strict.continues([], whole.steps)
+    prove every pick in picks {
+      if strict.are_connected(whole.steps, pick) { pick == whole.steps }
+    } by {
+      strict_classes_have_one_schedule(strict, session, whole.steps, pick)
+    }
+  }
+}
