@@ -38,6 +38,26 @@ pub spec fn Session.senders(self, step: Step) -> [Step] {
   if @has_step(step) { @lanes[step.lane][step.position].senders } else { [] }
 }
 
+pub spec fn Session.name_of(self, step: Step) -> [u8]? {
+  if @has_step(step) { @lanes[step.lane][step.position].name.bytes } else { none }
+}
+
+pub spec fn Session.has_distinct_names(self) -> Bool {
+  every a: Step {
+    every b: Step {
+      if @has_step(a) and @name_of(a) == @name_of(b) { a == b }
+    }
+  }
+}
+
+pub spec fn Session.id_of(self, step: Step) -> Int {
+  if @has_step(step) { @lanes[step.lane][step.position].id } else { -1 }
+}
+
+pub spec fn Session.lists_id(self, step: Step, id: Int) -> Bool {
+  @has_step(step) and @lanes[step.lane][step.position].independent.has(id)
+}
+
 pub spec data Schedule { steps: List<Step> }
 
 pub spec fn Session.has_schedule(self) -> Bool {
