@@ -85,7 +85,7 @@ pub spec fn Session.are_independent(self, a: Step, b: Step) -> Bool {
     and not @senders(b).has(a)
 }
 
-spec fn Session.lists(self, a: Step, b: Step) -> Bool {
+pub spec fn Session.lists(self, a: Step, b: Step) -> Bool {
   @has_step(a)
     and @has_step(b)
     and @lanes[a.lane][a.position].independent.has(@lanes[b.lane][b.position].id)

@@ -1,8 +1,9 @@
 // Reads a session file. README.md describes the format.
 import bitset { BitSet }
 import ./file_meaning {
-  Declared, arrival_lanes, declared_lanes, declared_name, declared_user, has_declared_steps,
-  keyword_of, rest_of, user_lane,
+  Declared, arrival_lanes, declared_lanes, declared_name, declared_user, has_independence,
+  has_messages, are_across, is_covered_by, is_message, is_named_in, is_whole_message, message_side,
+  says_independent, says_message, has_declared_steps, keyword_of, rest_of, user_lane,
 }
 import ./lines { Line, Mistake }
 import ./session { Session, Step, StepInfo }
@@ -20,9 +21,26 @@ type Draft {
 }
 
 pub fn parse(file: Str) -> Session {
-  spec lanes = declared_lanes(lines.split(file))
+  spec written = lines.split(file)
+  spec lanes = declared_lanes(written)
   claim if succeeds {
     has_declared_steps(result, lanes) and result.has_distinct_names()
+  }
+
+  claim if succeeds { has_messages(result, lanes, written) }
+  claim if succeeds { has_independence(result, lanes, written) }
+
+  // Two steps may swap exactly when the file says so, and neither has to come first.
+  claim if succeeds {
+    every a: Step {
+      every b: Step {
+        result.are_independent(a, b)
+          == ((says_independent(lanes, written, a, b) or says_independent(lanes, written, b, a))
+            and a.lane != b.lane
+            and not says_message(lanes, written, a, b)
+            and not says_message(lanes, written, b, a))
+      }
+    }
   }
 
   claim if succeeds { result.has_schedule() }
@@ -31,8 +49,10 @@ pub fn parse(file: Str) -> Session {
 
   // Names are declared first, so that the lines may come in any order.
   var draft = declare_all(statements)
-  for line in statements {
+  for at, line in statements {
     invariant draft.has_lanes(draft.declared) and draft.declared == lanes
+    invariant has_messages(draft.session, lanes, statements[..at])
+    invariant has_independence(draft.session, lanes, statements[..at])
 
     (keyword, rest) = keyword_and_rest(line)
     if keyword == "message" { draft.add_message(line, rest) }
@@ -169,6 +189,13 @@ fn Draft.meaning(self, line: Line, name: Str) -> Meaning {
 }
 
 fn Draft.step_named(self, line: Line, name: Str) -> Step {
+  proved require @has_lanes(@declared)
+  claim if succeeds {
+    every step: Step {
+      (declared_name(@declared, step) == name.bytes) == (step == result)
+    }
+  }
+
   :step(step) = @meaning(line, name) else fail line.mistake("'{name}' is a user, not a step")
   step
 }
@@ -176,6 +203,19 @@ fn Draft.step_named(self, line: Line, name: Str) -> Step {
 fn Draft.add_message(edit self, line: Line, rest: Str) {
   proved require @has_lanes(@declared)
   claim @has_lanes(@declared) and @declared == old @declared
+  claim every a: Step {
+    every b: Step { @session.lists(a, b) == (old @session).lists(a, b) }
+  }
+
+  claim if succeeds { is_whole_message(@declared, rest) }
+  claim if succeeds {
+    every from: Step {
+      every to: Step {
+        @session.senders(to).has(from)
+          == ((old @session).senders(to).has(from) or is_message(@declared, rest, from, to))
+      }
+    }
+  }
 
   sides = rest.split_text("->").map(side => side.words().list())
   if sides.size != 2 or sides[0].size != 1 or sides[1].is_empty() {
@@ -183,8 +223,23 @@ fn Draft.add_message(edit self, line: Line, rest: Str) {
   }
 
   sender = @step_named(line, sides[0][0])
-  for name in sides[1] {
+  for at, name in sides[1] {
     invariant @has_lanes(@declared)
+    invariant every a: Step {
+      every b: Step { @session.lists(a, b) == (old @session).lists(a, b) }
+    }
+
+    invariant every word in sides[1][..at] {
+      any step: Step { declared_name(@declared, step) == word.bytes }
+    }
+
+    invariant every from: Step {
+      every to: Step {
+        @session.senders(to).has(from)
+          == ((old @session).senders(to).has(from)
+            or (from == sender and is_named_in(@declared, sides[1][..at], to)))
+      }
+    }
 
     arrival = @step_named(line, name)
     @session.lanes[arrival.lane][arrival.position].senders.push_unique(sender)
@@ -193,11 +248,29 @@ fn Draft.add_message(edit self, line: Line, rest: Str) {
 
 // Returns the steps on one side of an `independent` line, where a user stands for all their steps.
 fn Draft.steps_in(self, line: Line, side: Str) -> List<Step> {
+  proved require @has_lanes(@declared)
+  claim if succeeds {
+    every step: Step {
+      result.has(step) == is_covered_by(@declared, side.word_list(), step)
+    }
+  }
+
   var steps = List<Step>()
-  for name in side.words() {
+  names = side.words().list()
+  for at, name in names {
+    invariant every step: Step {
+      steps.has(step) == is_covered_by(@declared, names[..at], step)
+    }
+
     match @meaning(line, name) {
       :step(step) => steps.push(step)
       :user(lane) => for position in 0..@session.lanes[lane].size {
+        invariant every step: Step {
+          steps.has(step)
+            == (is_covered_by(@declared, names[..at], step)
+              or (step.lane == lane and step.position < position))
+        }
+
         steps.push(Step { lane, position })
       }
     }
@@ -209,6 +282,15 @@ fn Draft.steps_in(self, line: Line, side: Str) -> List<Step> {
 fn Draft.add_independence(edit self, line: Line, rest: Str) {
   proved require @has_lanes(@declared)
   claim @has_lanes(@declared) and @declared == old @declared
+  claim every step: Step { @session.senders(step) == (old @session).senders(step) }
+  claim if succeeds {
+    every a: Step {
+      every b: Step {
+        @session.lists(a, b)
+          == ((old @session).lists(a, b) or are_across(@declared, rest.parts('|'), a, b))
+      }
+    }
+  }
 
   sides = rest.split('|').list()
   if sides.size < 2 or sides.any(side => side.is_blank()) {
@@ -216,17 +298,64 @@ fn Draft.add_independence(edit self, line: Line, rest: Str) {
   }
 
   var earlier_sides = BitSet.new()
-  for side in sides {
+  for at, side in sides {
     invariant @has_lanes(@declared)
-
-    steps = @steps_in(line, side)
-    for step in steps {
-      invariant @has_lanes(@declared)
-
-      @session.lanes[step.lane][step.position].independent.add_all(earlier_sides)
+    invariant every step: Step { @session.senders(step) == (old @session).senders(step) }
+    invariant every b: Step {
+      if @session.has_step(b) {
+        earlier_sides.has(@session.id_of(b))
+          == any i in 0..at { is_covered_by(@declared, sides[i].word_list(), b) }
+      }
     }
 
-    for step in steps { earlier_sides.add(@session.info(step).id) }
+    invariant every a: Step {
+      every b: Step {
+        @session.lists(a, b)
+          == ((old @session).lists(a, b) or are_across(@declared, sides[..at], a, b))
+      }
+    }
+
+    steps = @steps_in(line, side)
+    list_at_each(edit @session, steps, earlier_sides)
+    add_ids(edit earlier_sides, @session, steps)
+  }
+}
+
+// Has each of the steps list these ids as independent.
+fn list_at_each(edit session: Session, steps: [Step], ids: BitSet) {
+  proved require every step in steps { session.has_step(step) }
+  claim differs_only_in_lists(session, old session)
+  claim every a: Step {
+    every id: Int {
+      session.lists_id(a, id) == ((old session).lists_id(a, id) or (steps.has(a) and ids.has(id)))
+    }
+  }
+
+  for at, step in steps {
+    invariant differs_only_in_lists(session, old session)
+    invariant every a: Step {
+      every id: Int {
+        session.lists_id(a, id)
+          == ((old session).lists_id(a, id) or (steps[..at].has(a) and ids.has(id)))
+      }
+    }
+
+    session.lanes[step.lane][step.position].independent.add_all(ids)
+  }
+}
+
+fn add_ids(edit ids: BitSet, session: Session, steps: [Step]) {
+  proved require every step in steps { session.has_step(step) }
+  claim every id: Int {
+    ids.has(id) == ((old ids).has(id) or any step in steps { session.id_of(step) == id })
+  }
+
+  for at, step in steps {
+    invariant every id: Int {
+      ids.has(id) == ((old ids).has(id) or any each in steps[..at] { session.id_of(each) == id })
+    }
+
+    ids.add(session.info(step).id)
   }
 }
 

@@ -47,3 +47,12 @@ proof fn names_are_distinct(draft: Draft) {
     }
   }
 }
+
+spec fn differs_only_in_lists(session: Session, before: Session) -> Bool {
+  session.lanes.size == before.lanes.size and every step: Step {
+    session.has_step(step) == before.has_step(step)
+      and session.name_of(step) == before.name_of(step)
+      and session.id_of(step) == before.id_of(step)
+      and session.senders(step) == before.senders(step)
+  }
+}
