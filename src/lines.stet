@@ -8,8 +8,24 @@ pub data Line { number: Int, text: Str }
 
 pub fn Line.mistake(self, take message: Text) -> Mistake { Mistake { line: @number, message } }
 
+// What's left of a line without its comment, which starts at a # that begins a word.
+spec fn before_comment(line: [u8]) -> [u8] {
+  start = range_list(0, line.size)
+    .find_where(at => line[at] == '#' and (at == 0 or line[at - 1].is_space()))
+  line[..start else line.size]
+}
+
+spec fn contents(all: [[u8]]) -> [[u8]] {
+  all
+    .map(line => before_comment(line))
+    .filter(text => not utf8_chars(text).all(char => is_blank_char(char)))
+    .map(text => text.trim())
+}
+
 // Returns the lines that hold more than a comment.
 pub fn split(file: Str) -> List<Line> {
+  claim result.map(line => line.text.bytes) == contents(file.trim_prefix("\u{feff}").lines())
+
   var found = List<Line>()
   for index, line in file.trim_prefix("\u{feff}").lines() {
     text = without_comment(line)
@@ -21,6 +37,8 @@ pub fn split(file: Str) -> List<Line> {
 
 // Only a # that begins a word starts a comment, so that a name such as edit#1 isn't cut short.
 fn without_comment(line: Str) -> Str {
+  claim result == before_comment(line)
+
   for at, byte in line.bytes {
     if byte == '#' and (at == 0 or line[at - 1].is_space()) { return line[..at] }
   }

@@ -1,15 +1,44 @@
 // Reads a log: the names of steps, in the order that they happened.
-import ./lines { Mistake }
+import ./lines { Line, Mistake }
 import ./session { Session, Step, Violation }
 
 // `line_numbers` says where each of the steps is in the file.
 pub type StepLog { pub readonly steps: List<Step>, line_numbers: List<Int> }
+  claim @line_numbers.size == @steps.size
+
+// The words of a log's lines, without a label such as "7:" at the start.
+spec fn logged_words(file: [Line]) -> [[u8]] {
+  if file.size == 0 { return [] }
+  text = file[file.size - 1].text.bytes
+  logged_words(file[..file.size - 1])
+    + (if file.size == 1 { unlabeled(text) } else { text }).word_list()
+}
+
+spec fn unlabeled(text: [u8]) -> [u8] {
+  (label, some(rest)) = text.cut(':') else return text
+  if label.size > 0 and label.all(byte => '0' <= byte <= '9') { rest } else { text }
+}
+
+spec fn are_named(session: Session, steps: [Step], words: [[u8]]) -> Bool {
+  steps.size == words.size and every at, step in steps { session.name_of(step) == words[at] }
+}
 
 pub fn parse(session: Session, file: Str) -> StepLog {
+  // No word is dropped or moved, so a log that couldn't have happened isn't read as one that could.
+  claim if succeeds {
+    are_named(session, result.steps, logged_words(lines.split(file)))
+  }
+
   known = steps_by_name(session)
   var log = StepLog { steps: [], line_numbers: [] }
-  for index, line in lines.split(file) {
-    for name in (if index == 0 { without_label(line.text) } else { line.text }).words() {
+  written = lines.split(file)
+  for index, line in written {
+    invariant are_named(session, log.steps, logged_words(written[..index]))
+
+    names = (if index == 0 { without_label(line.text) } else { line.text }).words().list()
+    for at, name in names {
+      invariant are_named(session, log.steps, logged_words(written[..index]) + names[..at])
+
       step = known.get(name) else fail line.mistake("no step is named '{name}'")
       log.steps.push(step)
       log.line_numbers.push(line.number)
@@ -20,6 +49,8 @@ pub fn parse(session: Session, file: Str) -> StepLog {
 }
 
 fn steps_by_name(session: Session) -> Map<Text, Step> {
+  claim every name, step in result { session.name_of(step) == name.bytes }
+
   var known = Map<Text, Step>()
   for lane, infos in session.lanes {
     for position, info in infos { known[info.name] = Step { lane, position } }
@@ -30,6 +61,8 @@ fn steps_by_name(session: Session) -> Map<Text, Step> {
 
 // Drops a label such as "7:", so that a line that this program printed can be read as a log.
 fn without_label(text: Str) -> Str {
+  claim result == unlabeled(text)
+
   (label, some(rest)) = text.cut(':') else return text
   if not label.is_empty() and label.bytes.all(byte => byte.is_digit()) { rest } else { text }
 }
