@@ -7,7 +7,8 @@ import ./session {
   Schedule, Schedules, Session, Step, Violation, beginnings_can_run, connected_behind_a_step,
   connected_lists_look_alike, connected_to_itself, connections_chain, connections_reverse,
   independence_is_mutual, leader_moves_to_front, legal_means_completes, progress_after, removed,
-  runs_in_turn, same_beginning_is_ignored, stopped_run_decides, strict_classes_count_schedules,
+  runs_in_turn, runs_stay_in_range, same_beginning_is_ignored, stopped_run_decides,
+  strict_classes_count_schedules,
 }
 
 part proofs/counting, proofs/numbering
@@ -15,9 +16,23 @@ part proofs/counting, proofs/numbering
 // `counts` has the number of finished paths below each state that the search can reach.
 pub type Classes { pub readonly session: Session, counts: Map<State, Nat> }
   claim are_right(@session, @counts)
+  claim is_counted(@counts, search.root(@session)) and is_closed(@session, @counts)
 
 spec fn are_right(session: Session, counts: Map<State, Nat>) -> Bool {
   every state, count in counts { count.value() == paths(session, state.node()) }
+}
+
+spec fn is_counted(counts: Map<State, Nat>, node: Node) -> Bool {
+  any state, _ in counts { state.node() == node }
+}
+
+// Whatever a counted state leads to is counted too.
+spec fn is_closed(session: Session, counts: Map<State, Nat>) -> Bool {
+  every state, _ in counts {
+    session.is_in_range(state.progress) and every step in moves(session, state.node()) {
+      is_counted(counts, child(session, state.node(), step))
+    }
+  }
 }
 
 pub spec fn class_count(session: Session) -> Int { paths(session, search.root(session)) }
@@ -41,13 +56,21 @@ pub proof fn same_number_means_connected(session: Session, a: [Step], b: [Step])
 type Frame { state: State, branches: List<Branch>, next: Size, total: Nat }
 
 spec fn Frame.is_right(self, session: Session) -> Bool {
-  are_branches(session, @state.node(), @branches)
+  session.is_in_range(@state.progress)
+    and are_branches(session, @state.node(), @branches)
     and @next <= @branches.size
     and @total.value() == paths_before(session, @state.node(), @next)
 }
 
+spec fn Frame.is_covered_by(self, counts: Map<State, Nat>) -> Bool {
+  every at, branch in @branches {
+    if at < @next { counts.has(branch.state) }
+  }
+}
+
 fn Frame.new(session: Session, take state: State) -> Frame {
-  claim result.is_right(session)
+  proved require session.is_in_range(state.progress)
+  claim result.is_right(session) and result.state == state and result.next == 0
 
   branches = search.branches(session, state)
   total = Nat.from_u64(if session.is_finished(state.progress) { 1 } else { 0 })
@@ -57,16 +80,21 @@ fn Frame.new(session: Session, take state: State) -> Frame {
 // Counts the finished paths below `root` and below each state that it leads to, visiting each once.
 // It keeps its own stack, since a session may be too long to recurse over.
 fn count_paths(session: Session, root: State) -> Map<State, Nat> {
+  proved require session.is_in_range(root.progress)
   claim are_right(session, result)
+  claim result.has(root) and is_closed(session, result)
+  claim never panics
 
   var counts = Map<State, Nat>()
   var stack: List<Frame> = [Frame(session, root)]
   while stack.pop() is some(popped) {
     invariant are_right(session, counts) and every each in stack { each.is_right(session) }
+    invariant is_closed(session, counts) and every each in stack { each.is_covered_by(counts) }
+    invariant if stack.size > 0 { stack[0].state == root } else { counts.has(root) }
 
     var frame = take popped
     while frame.next < frame.branches.size {
-      invariant frame.is_right(session)
+      invariant frame.is_right(session) and frame.is_covered_by(counts)
 
       count = counts.get(frame.branches[frame.next].state) else break
       frame.total = frame.total.add(count)
@@ -87,12 +115,15 @@ fn count_paths(session: Session, root: State) -> Map<State, Nat> {
 
 pub fn Classes.new(take session: Session) -> Classes {
   claim identical(result.session, session)
+  claim never panics
 
   counts = count_paths(session, search.start(session))
   Classes { session, counts }
 }
 
 fn Classes.count_below(self, state: State) -> read Nat {
+  proved require is_counted(@counts, state.node())
+  claim never panics
   claim result.value() == paths(@session, state.node())
 
   @counts.get(state) else panic("every state that the search can reach has been counted")
@@ -117,13 +148,15 @@ pub fn Classes.representative(self, number: Nat) -> List<Step> {
   require @has_number(number)
   claim @session.is_legal(result)
   claim class_number(@session, result) == number.value()
+  claim never panics
 
   spec whole = unrank(@session, search.root(@session), number.value() - 1)
   proof unrank_is_undone_by_rank(@session, search.root(@session), number.value() - 1)
   proof legal_means_completes(@session, whole)
   var schedule = List<Step>(), state = search.start(@session), number_below = copy number
   while not @session.is_finished(state.progress) {
-    invariant number_below.value() >= 1
+    invariant is_counted(@counts, state.node())
+    invariant 1 <= number_below.value() <= paths(@session, state.node())
     invariant schedule + unrank(@session, state.node(), number_below.value() - 1) == whole
 
     (branch, number_in_branch) = @branch_with(state, number_below)
@@ -137,7 +170,11 @@ pub fn Classes.representative(self, number: Nat) -> List<Step> {
 
 // Finds the branch that has this number among a state's paths, and the path's number within it.
 fn Classes.branch_with(self, state: State, take number: Nat) -> (Branch, Nat) {
-  proved require number.value() >= 1
+  proved require is_counted(@counts, state.node()), not @session.is_end(state.progress)
+  proved require 1 <= number.value() <= paths(@session, state.node())
+  claim never panics
+  claim is_counted(@counts, result.0.state.node())
+  claim result.1.value() <= paths(@session, result.0.state.node())
   spec wanted = old number.value() - 1
   spec chosen = branch_holding(@session, state.node(), wanted)
   claim is_branch(@session, state.node(), chosen, result.0)
@@ -167,15 +204,19 @@ pub fn Classes.number_of(self, schedule: [Step]) -> Nat fails Violation {
   claim succeeds == @session.is_legal(schedule)
   claim if succeeds { result.value() == class_number(@session, schedule) }
   claim if succeeds { 1 <= result.value() <= class_count(@session) }
+  claim never panics
 
   if not @session.is_finished(@session.replay(schedule)) { fail :unfinished }
 
+  proof legal_means_completes(@session, schedule)
   proof rank_is_in_range(@session, search.root(@session), schedule)
   var rest = copy schedule, state = search.start(@session), number = Nat.from_u64(1)
   while not rest.is_empty() {
+    invariant is_counted(@counts, state.node()) and fits(@session, state.node(), rest)
     invariant number.value() + rank(@session, state.node(), rest)
       == class_number(@session, schedule)
 
+    proof rest_fits_a_branch(@session, state.node(), rest)
     (branch, to_the_left) = @branch_for(state, rest)
     at = rest.find(branch.step) else panic("a step that can lead a list is in it")
     proof removed_at(rest, branch.step, at)
@@ -191,6 +232,9 @@ pub fn Classes.number_of(self, schedule: [Step]) -> Nat fails Violation {
 // It's the first branch whose step could be swapped to their front.
 fn Classes.branch_for(self, state: State, rest: [Step]) -> (Branch, Nat) {
   spec chosen = first_leader(@session, state.node(), rest)
+  proved require is_counted(@counts, state.node()), chosen < moves(@session, state.node()).size
+  claim never panics
+  claim is_counted(@counts, result.0.state.node())
   claim is_branch(@session, state.node(), chosen, result.0)
   claim result.1.value() == paths_before(@session, state.node(), chosen)
 
@@ -222,6 +266,7 @@ fn can_lead(session: Session, steps: [Step], step: Step) -> Bool {
 // Returns the number of legal schedules. If nothing may swap, each is a class of its own.
 pub fn count_schedules(session: Session) -> Nat {
   claim session.has_schedule_count(result.value())
+  claim never panics
 
   strict = Classes(session.without_independence())
   count = strict.count()
@@ -234,6 +279,7 @@ pub data Candidates { example: Nat, count: Nat }
 
 // Finds the classes that a run which stopped early could have ended in.
 pub fn Classes.candidates(self, beginning: [Step]) -> Candidates fails Violation {
+  claim never panics
   claim succeeds == @session.can_begin(beginning)
   claim if succeeds { @session.has_class_count(beginning, result.count.value()) }
   claim if succeeds {
@@ -246,6 +292,8 @@ pub fn Classes.candidates(self, beginning: [Step]) -> Candidates fails Violation
 
   proof beginnings_can_run(@session, beginning)
   var progress = @session.replay(beginning)
+
+  proof runs_stay_in_range(@session, @session.zeros(), beginning)
 
   // Two schedules that begin alike are in one class exactly when swaps connect their endings.
   root = State { progress, asleep: [] }

@@ -22,7 +22,9 @@ pub fn start(session: Session) -> State {
 // Returns the ways to go on. There are none if the schedule is finished, or if all the steps that
 // are ready are asleep.
 pub fn branches(session: Session, state: State) -> List<Branch> {
+  proved require session.is_in_range(state.progress)
   claim are_branches(session, state.node(), result)
+  claim never panics
 
   ready = session.ready_steps(state.progress)
   var found = List<Branch>()

@@ -240,7 +240,9 @@ pub fn Session.missing_sender(self, progress: [Int], step: Step) -> Step? {
 
 // Returns the steps that could happen next, in the order of their lanes.
 pub fn Session.ready_steps(self, progress: [Int]) -> List<Step> {
+  proved require @is_in_range(progress)
   claim result == @ready_below(progress, @lanes.size)
+  claim never panics
 
   var ready = List<Step>()
   for lane in 0..@lanes.size {
@@ -285,6 +287,8 @@ pub fn Session.replay(self, steps: [Step]) -> List<Int> {
 
 // Takes ready steps until there are none, and returns them in that order.
 pub fn Session.run_on(self, edit progress: List<Int>) -> List<Step> {
+  proved require @is_in_range(progress)
+  claim never panics
   claim @can_run(old progress, result) and progress == progress_after(old progress, result)
   claim @is_stopped(progress)
 
@@ -292,6 +296,7 @@ pub fn Session.run_on(self, edit progress: List<Int>) -> List<Step> {
   loop {
     invariant @can_run(old progress, taken) and progress == progress_after(old progress, taken)
 
+    proof runs_stay_in_range(self, old progress, taken)
     ready = @ready_steps(progress)
     if ready.is_empty() { return taken }
     spec start = progress
