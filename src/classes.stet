@@ -202,6 +202,8 @@ fn Classes.branch_with(self, state: State, take number: Nat) -> (Branch, Nat) {
 // Returns the number of a schedule's class. Fails unless it's a legal schedule.
 pub fn Classes.number_of(self, schedule: [Step]) -> Nat fails Violation {
   claim succeeds == @session.is_legal(schedule)
+  claim if @session.can_run(@session.zeros(), schedule) { succeeds or fails :unfinished }
+  claim if fails violation { @session.is_broken_by(schedule, violation) }
   claim if succeeds { result.value() == class_number(@session, schedule) }
   claim if succeeds { 1 <= result.value() <= class_count(@session) }
   claim never panics
@@ -281,6 +283,9 @@ pub data Candidates { example: Nat, count: Nat }
 pub fn Classes.candidates(self, beginning: [Step]) -> Candidates fails Violation {
   claim never panics
   claim succeeds == @session.can_begin(beginning)
+  claim if succeeds { 1 <= result.example.value() <= class_count(@session) }
+  claim if fails violation { @session.is_broken_by(beginning, violation) }
+
   claim if succeeds { @session.has_class_count(beginning, result.count.value()) }
   claim if succeeds {
     any whole: List<Step> {

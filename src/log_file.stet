@@ -29,6 +29,8 @@ pub fn parse(session: Session, file: Str) -> StepLog {
     are_named(session, result.steps, logged_words(lines.split(file)))
   }
 
+  claim never panics
+
   known = steps_by_name(session)
   var log = StepLog { steps: [], line_numbers: [] }
   written = lines.split(file)
@@ -69,6 +71,10 @@ fn without_label(text: Str) -> Str {
 
 // Says why the log isn't a schedule of the session.
 pub fn StepLog.explain(self, session: Session, violation: Violation) -> Mistake {
+  proved require session.senders_exist(), every step in @steps { session.has_step(step) }
+  proved require session.is_broken_by(@steps, violation)
+  claim never panics
+
   match violation {
     :unknown(_) => panic("a log only has steps that were found by name")
     :repeated(at) => @mistake_at(session, at, "happens twice")

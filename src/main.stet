@@ -3,7 +3,7 @@ import big { Nat }
 import cli
 import io
 import system
-import ./classes { Classes, count_schedules }
+import ./classes { Classes, class_count, count_schedules }
 import ./lines { Mistake }
 import ./log_file
 import ./session { Session, Step }
@@ -105,6 +105,9 @@ fn list(classes: Classes, part: Part) {
 
 // Returns a class that fits the logged steps, and warns if it isn't the only one.
 fn logged_class(classes: Classes, steps: [Step], options: Logged) -> Nat {
+  claim if fails violation { classes.session.is_broken_by(steps, violation) }
+  claim if succeeds { 1 <= result.value() <= class_count(classes.session) }
+
   if not options.partial { return classes.number_of(steps) }
   found = classes.candidates(steps)
   if found.count != Nat.from_u64(1) {
@@ -115,6 +118,8 @@ fn logged_class(classes: Classes, steps: [Step], options: Logged) -> Nat {
 }
 
 fn identify(take session: Session, file: cli.FileOrDash, options: Logged) {
+  proved require session.senders_exist()
+
   text = decode(file.text(), io.reader_or_stdin(file.path()).read_all())
   log = log_file.parse(session, text) catch mistake { fail refusal(file.text(), mistake) }
   classes = Classes(session)
@@ -126,6 +131,8 @@ fn identify(take session: Session, file: cli.FileOrDash, options: Logged) {
 }
 
 fn run(command: Command) {
+  claim never panics except ["deep recursion"]  // The library for big numbers recurses.
+
   match command {
     :count(file) => count(read_session(file))
     :show(file, numbers) => show(Classes(read_session(file)), numbers)

@@ -38,6 +38,12 @@ pub spec fn Session.senders(self, step: Step) -> [Step] {
   if @has_step(step) { @lanes[step.lane][step.position].senders } else { [] }
 }
 
+pub spec fn Session.senders_exist(self) -> Bool {
+  every step: Step {
+    every sender in @senders(step) { @has_step(sender) }
+  }
+}
+
 pub spec fn Session.name_of(self, step: Step) -> [u8]? {
   if @has_step(step) { @lanes[step.lane][step.position].name.bytes } else { none }
 }
@@ -174,7 +180,8 @@ pub fn Session.info(self, step: Step) -> read StepInfo {
   @lanes[step.lane][step.position]
 }
 
-pub fn Session.step_count(self) -> Int { @lanes.sum(lane => lane.size) }
+// The sum is wide so that it's proved not to overflow.
+pub fn Session.step_count(self) -> i128 { @lanes.sum(lane => i128(lane.size)) }
 
 // Returns true if the two steps may trade places when they're neighbors. A pair that's declared
 // independent still can't if that would reorder a user's steps or deliver a message early.
@@ -261,16 +268,35 @@ pub type Violation =
   | unsent(at: Size, sender: Step)
   | unfinished
 
+// The violation points at one of the steps, and any other step that it names exists.
+pub spec fn Session.is_broken_by(self, steps: [Step], violation: Violation) -> Bool {
+  match violation {
+    :unknown(at) => at < steps.size and not @has_step(steps[at])
+    :repeated(at) => at < steps.size and steps[..at].has(steps[at])
+    :out_of_order(at, skipped) => at < steps.size
+      and @has_step(skipped)
+      and skipped.lane == steps[at].lane
+      and skipped.position < steps[at].position
+      and not steps[..at].has(skipped)
+    :unsent(at, sender) =>
+      at < steps.size and @senders(steps[at]).has(sender) and not steps[..at].has(sender)
+    :unfinished => not @is_legal(steps)
+  }
+}
+
 // Returns the progress after these steps. Fails unless they could happen in this order.
 pub fn Session.replay(self, steps: [Step]) -> List<Int> {
   claim @is_legal(steps) == (succeeds and @is_end(result))
   claim succeeds == @can_run(@zeros(), steps)
+  claim if fails violation { @is_broken_by(steps, violation) }
   claim if succeeds { result == progress_after(@zeros(), steps) }
 
   proof legal_means_completes(self, steps)
   var progress = @no_progress()
   for at, step in steps {
     invariant @is_legal(steps) == @completes(progress, steps[at..])
+    invariant @is_in_range(progress)
+      and every each: Step { has_happened(progress, each) == steps[..at].has(each) }
     invariant @can_run(@zeros(), steps) == @can_run(progress, steps[at..])
     invariant progress_after(@zeros(), steps) == progress_after(progress, steps[at..])
 
@@ -317,8 +343,14 @@ pub fn Session.run_on(self, edit progress: List<Int>) -> List<Step> {
 // Returns steps that each wait for the next, while the last waits for the first. That's none if
 // the session can run to its end.
 pub fn Session.deadlock(self) -> List<Step>? {
+  proved require @senders_exist()
+  claim never panics
   claim (result is none) == @has_schedule()
-  claim if result is some(circle) { circle.size > 0 and @is_chain(circle + [circle[0]]) }
+  claim if result is some(circle) {
+    (every step in circle { @has_step(step) })
+      and circle.size > 0
+      and @is_chain(circle + [circle[0]])
+  }
 
   var progress = @no_progress()
   _run = @run_on(edit progress)
@@ -340,10 +372,12 @@ pub fn Session.deadlock(self) -> List<Step>? {
   var lane = try stuck_lane, walk = List<Step>()
   loop {
     invariant lane < @lanes.size and @is_chain(walk + [Step { lane, position: progress[lane] }])
+    invariant progress[lane] < @lanes[lane].size and every step in walk { @has_step(step) }
 
     step = @next_step(progress, lane) else panic("a lane that owes a message isn't finished")
     if walk.find(step) is some(start) { return copy walk[start..] }
     walk.push(step)
+    prove not @is_ready(progress, step)
     sender = @missing_sender(progress, step) else panic("a step that isn't ready lacks a message")
     if sender.position != progress[sender.lane] { walk.push(sender) }
     lane = sender.lane

@@ -43,7 +43,8 @@ pub fn parse(file: Str) -> Session {
     }
   }
 
-  claim if succeeds { result.has_schedule() }
+  claim if succeeds { result.has_schedule() and result.senders_exist() }
+  claim never panics
 
   statements = lines.split(file)
 
@@ -360,6 +361,8 @@ fn add_ids(edit ids: BitSet, session: Session, steps: [Step]) {
 }
 
 fn Draft.finish(take self) -> Session {
+  proved require @session.senders_exist(), every (step, _) in @arrivals { @session.has_step(step) }
+  claim never panics
   claim if succeeds { identical(result, @session) }
   claim succeeds
     == (@session.has_schedule()

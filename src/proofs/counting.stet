@@ -80,6 +80,7 @@ proof fn stopped_run_continues(session: Session, beginning: [Step], ending: [Ste
   require session.is_stopped(progress_after(middle, ending))
 
   claim session.is_legal(beginning + ending) == session.can_begin(beginning)
+  claim session.can_run(session.zeros(), beginning + ending)
 
   runs_in_turn(session, session.zeros(), beginning, ending)
   stopped_run_decides(session, beginning + ending)

@@ -95,6 +95,12 @@ pub proof fn stopped_run_decides(session: Session, run: [Step]) {
 pub proof fn beginnings_can_run(session: Session, beginning: [Step]) {
   claim if session.can_begin(beginning) { session.can_run(session.zeros(), beginning) }
 
+  claim if session.is_legal(beginning) { session.can_begin(beginning) }
+
+  prove if session.is_legal(beginning) {
+    session.continues(beginning, Schedule { steps: beginning }.steps)
+  }
+
   prove every whole: Schedule {
     if session.continues(beginning, whole.steps) { session.can_run(session.zeros(), beginning) }
   } by {
