@@ -2,16 +2,16 @@
 // of independent neighbors connect. Each is one path of the search tree, and the paths are numbered
 // from left to right, starting at 1.
 import big { Nat }
-import ./search { Branch, Node, State, are_branches, child, moves, paths, paths_before, steps_left }
+import ./search { Branch, Node, State, are_branches, child, moves, paths, paths_before }
 import ./session {
   Schedule, Schedules, Session, Step, Violation, beginnings_can_run, connected_behind_a_step,
   connected_lists_look_alike, connected_to_itself, connections_chain, connections_reverse,
   independence_is_mutual, leader_moves_to_front, legal_means_completes, progress_after, removed,
-  runs_in_turn, runs_stay_in_range, same_beginning_is_ignored, stopped_run_decides,
+  runs_in_turn, runs_stay_in_range, same_beginning_is_ignored, steps_left, stopped_run_decides,
   strict_classes_count_schedules,
 }
 
-part proofs/counting, proofs/numbering
+part proofs/counting, proofs/ending, proofs/numbering
 
 // `counts` has the number of finished paths below each state that the search can reach.
 pub type Classes { pub readonly session: Session, counts: Map<State, Nat> }
@@ -84,6 +84,7 @@ fn count_paths(session: Session, root: State) -> Map<State, Nat> {
   claim are_right(session, result)
   claim result.has(root) and is_closed(session, result)
   claim never panics
+  claim terminates
 
   var counts = Map<State, Nat>()
   var stack: List<Frame> = [Frame(session, root)]
@@ -91,10 +92,14 @@ fn count_paths(session: Session, root: State) -> Map<State, Nat> {
     invariant are_right(session, counts) and every each in stack { each.is_right(session) }
     invariant is_closed(session, counts) and every each in stack { each.is_covered_by(counts) }
     invariant if stack.size > 0 { stack[0].state == root } else { counts.has(root) }
+    invariant every at in 1..stack.size { stack[at - 1].waits_for(stack[at].state) }
+    decreases visits_left(session, counts, stack)
 
+    spec before = popped
     var frame = take popped
     while frame.next < frame.branches.size {
       invariant frame.is_right(session) and frame.is_covered_by(counts)
+      invariant before.next <= frame.next
 
       count = counts.get(frame.branches[frame.next].state) else break
       frame.total = frame.total.add(count)
@@ -105,6 +110,7 @@ fn count_paths(session: Session, root: State) -> Map<State, Nat> {
       counts[frame.state] = frame.total
     } else {
       uncounted = Frame(session, frame.branches[frame.next].state)
+      proof going_down_leaves_fewer(session, counts, before, frame, uncounted)
       stack.push(frame)
       stack.push(uncounted)
     }
@@ -116,6 +122,7 @@ fn count_paths(session: Session, root: State) -> Map<State, Nat> {
 pub fn Classes.new(take session: Session) -> Classes {
   claim identical(result.session, session)
   claim never panics
+  claim terminates
 
   counts = count_paths(session, search.start(session))
   Classes { session, counts }
@@ -124,6 +131,7 @@ pub fn Classes.new(take session: Session) -> Classes {
 fn Classes.count_below(self, state: State) -> read Nat {
   proved require is_counted(@counts, state.node())
   claim never panics
+  claim terminates
   claim result.value() == paths(@session, state.node())
 
   @counts.get(state) else panic("every state that the search can reach has been counted")
@@ -149,6 +157,7 @@ pub fn Classes.representative(self, number: Nat) -> List<Step> {
   claim @session.is_legal(result)
   claim class_number(@session, result) == number.value()
   claim never panics
+  claim terminates
 
   spec whole = unrank(@session, search.root(@session), number.value() - 1)
   proof unrank_is_undone_by_rank(@session, search.root(@session), number.value() - 1)
@@ -158,6 +167,7 @@ pub fn Classes.representative(self, number: Nat) -> List<Step> {
     invariant is_counted(@counts, state.node())
     invariant 1 <= number_below.value() <= paths(@session, state.node())
     invariant schedule + unrank(@session, state.node(), number_below.value() - 1) == whole
+    decreases steps_left(@session, state.progress)
 
     (branch, number_in_branch) = @branch_with(state, number_below)
     schedule.push(branch.step)
@@ -173,6 +183,7 @@ fn Classes.branch_with(self, state: State, take number: Nat) -> (Branch, Nat) {
   proved require is_counted(@counts, state.node()), not @session.is_end(state.progress)
   proved require 1 <= number.value() <= paths(@session, state.node())
   claim never panics
+  claim terminates
   claim is_counted(@counts, result.0.state.node())
   claim result.1.value() <= paths(@session, result.0.state.node())
   spec wanted = old number.value() - 1
@@ -207,6 +218,7 @@ pub fn Classes.number_of(self, schedule: [Step]) -> Nat fails Violation {
   claim if succeeds { result.value() == class_number(@session, schedule) }
   claim if succeeds { 1 <= result.value() <= class_count(@session) }
   claim never panics
+  claim terminates
 
   if not @session.is_finished(@session.replay(schedule)) { fail :unfinished }
 
@@ -236,6 +248,7 @@ fn Classes.branch_for(self, state: State, rest: [Step]) -> (Branch, Nat) {
   spec chosen = first_leader(@session, state.node(), rest)
   proved require is_counted(@counts, state.node()), chosen < moves(@session, state.node()).size
   claim never panics
+  claim terminates
   claim is_counted(@counts, result.0.state.node())
   claim is_branch(@session, state.node(), chosen, result.0)
   claim result.1.value() == paths_before(@session, state.node(), chosen)
@@ -269,6 +282,7 @@ fn can_lead(session: Session, steps: [Step], step: Step) -> Bool {
 pub fn count_schedules(session: Session) -> Nat {
   claim session.has_schedule_count(result.value())
   claim never panics
+  claim terminates
 
   strict = Classes(session.without_independence())
   count = strict.count()
@@ -282,6 +296,7 @@ pub data Candidates { example: Nat, count: Nat }
 // Finds the classes that a run which stopped early could have ended in.
 pub fn Classes.candidates(self, beginning: [Step]) -> Candidates fails Violation {
   claim never panics
+  claim terminates
   claim succeeds == @session.can_begin(beginning)
   claim if succeeds { 1 <= result.example.value() <= class_count(@session) }
   claim if fails violation { @session.is_broken_by(beginning, violation) }

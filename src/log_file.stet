@@ -30,6 +30,7 @@ pub fn parse(session: Session, file: Str) -> StepLog {
   }
 
   claim never panics
+  claim terminates
 
   known = steps_by_name(session)
   var log = StepLog { steps: [], line_numbers: [] }
@@ -74,6 +75,7 @@ pub fn StepLog.explain(self, session: Session, violation: Violation) -> Mistake 
   proved require session.senders_exist(), every step in @steps { session.has_step(step) }
   proved require session.is_broken_by(@steps, violation)
   claim never panics
+  claim terminates
 
   match violation {
     :unknown(_) => panic("a log only has steps that were found by name")

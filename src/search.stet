@@ -4,7 +4,7 @@
 // step, that step is *asleep* in the later branches, and stays so until a step happens that it
 // can't swap with. Taking it any sooner would give a schedule in which it could be swapped back to
 // this point, and that class is already in its own branch. These are known as sleep sets.
-import ./session { Session, Step, advanced }
+import ./session { Session, Step, advanced, steps_left }
 
 part proofs/tree
 
@@ -25,6 +25,7 @@ pub fn branches(session: Session, state: State) -> List<Branch> {
   proved require session.is_in_range(state.progress)
   claim are_branches(session, state.node(), result)
   claim never panics
+  claim terminates
 
   ready = session.ready_steps(state.progress)
   var found = List<Branch>()

@@ -250,6 +250,7 @@ pub fn Session.ready_steps(self, progress: [Int]) -> List<Step> {
   proved require @is_in_range(progress)
   claim result == @ready_below(progress, @lanes.size)
   claim never panics
+  claim terminates
 
   var ready = List<Step>()
   for lane in 0..@lanes.size {
@@ -315,12 +316,14 @@ pub fn Session.replay(self, steps: [Step]) -> List<Int> {
 pub fn Session.run_on(self, edit progress: List<Int>) -> List<Step> {
   proved require @is_in_range(progress)
   claim never panics
+  claim terminates
   claim @can_run(old progress, result) and progress == progress_after(old progress, result)
   claim @is_stopped(progress)
 
   var taken = List<Step>()
   loop {
     invariant @can_run(old progress, taken) and progress == progress_after(old progress, taken)
+    decreases steps_left(self, progress)
 
     proof runs_stay_in_range(self, old progress, taken)
     ready = @ready_steps(progress)
@@ -329,6 +332,7 @@ pub fn Session.run_on(self, edit progress: List<Int>) -> List<Step> {
     for at, step in ready {
       invariant @can_run(start, ready[..at]) and progress == progress_after(start, ready[..at])
       invariant every later in at..ready.size { @is_ready(progress, ready[later]) }
+      invariant steps_left(self, progress) <= steps_left(self, start) - at
 
       proof runs_in_turn(self, start, ready[..at], [step])
       prove ready[..at + 1] == ready[..at] + [step]
@@ -345,6 +349,7 @@ pub fn Session.run_on(self, edit progress: List<Int>) -> List<Step> {
 pub fn Session.deadlock(self) -> List<Step>? {
   proved require @senders_exist()
   claim never panics
+  claim terminates
   claim (result is none) == @has_schedule()
   claim if result is some(circle) {
     (every step in circle { @has_step(step) })
@@ -370,13 +375,20 @@ pub fn Session.deadlock(self) -> List<Step>? {
 
   // Every unfinished lane waits for a message from an unfinished lane, so this walk comes round.
   var lane = try stuck_lane, walk = List<Step>()
+  spec var is_seen = range_list(0, @lanes.size).map(_ => false)
   loop {
     invariant lane < @lanes.size and @is_chain(walk + [Step { lane, position: progress[lane] }])
     invariant progress[lane] < @lanes[lane].size and every step in walk { @has_step(step) }
+    invariant is_seen.size == @lanes.size and every each in 0..@lanes.size {
+      if is_seen[each] { walk.has(Step { lane: each, position: progress[each] }) }
+    }
+
+    decreases is_seen.count(seen => not seen)
 
     step = @next_step(progress, lane) else panic("a lane that owes a message isn't finished")
     if walk.find(step) is some(start) { return copy walk[start..] }
     walk.push(step)
+    spec is_seen = is_seen.with_item_at(lane, true)
     prove not @is_ready(progress, step)
     sender = @missing_sender(progress, step) else panic("a step that isn't ready lacks a message")
     if sender.position != progress[sender.lane] { walk.push(sender) }

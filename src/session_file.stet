@@ -45,6 +45,7 @@ pub fn parse(file: Str) -> Session {
 
   claim if succeeds { result.has_schedule() and result.senders_exist() }
   claim never panics
+  claim terminates
 
   statements = lines.split(file)
 
@@ -363,6 +364,7 @@ fn add_ids(edit ids: BitSet, session: Session, steps: [Step]) {
 fn Draft.finish(take self) -> Session {
   proved require @session.senders_exist(), every (step, _) in @arrivals { @session.has_step(step) }
   claim never panics
+  claim terminates
   claim if succeeds { identical(result, @session) }
   claim succeeds
     == (@session.has_schedule()

@@ -16,6 +16,7 @@ pub fn Share.has(self, number: Nat) -> Bool {
 pub fn share(count: Nat, machine: Machine, machines: Machine) -> Share {
   require machine <= machines
   claim never panics except ["deep recursion"]
+  claim terminates
   claim result.first.value() == boundary(count.value(), machine - 1, machines) + 1
   claim result.last.value() == boundary(count.value(), machine, machines)
 

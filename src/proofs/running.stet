@@ -109,3 +109,17 @@ pub proof fn beginnings_can_run(session: Session, beginning: [Step]) {
     runs_in_turn(session, session.zeros(), beginning, whole.steps[beginning.size..])
   }
 }
+
+pub spec fn steps_left(session: Session, progress: [Int]) -> Int {
+  claim result >= 0
+
+  range_list(0, min(session.lanes.size, progress.size))
+    .sum(lane => max(session.lanes[lane].size - progress[lane], 0))
+}
+
+pub proof fn a_step_leaves_fewer(session: Session, progress: [Int], step: Step) {
+  about steps_left(session, advanced(progress, step))
+  claim if session.is_ready(progress, step) {
+    steps_left(session, advanced(progress, step)) < steps_left(session, progress)
+  }
+}

@@ -47,20 +47,6 @@ pub spec fn are_branches(session: Session, node: Node, found: [Branch]) -> Bool 
   }
 }
 
-pub spec fn steps_left(session: Session, progress: [Int]) -> Int {
-  claim result >= 0
-
-  range_list(0, min(session.lanes.size, progress.size))
-    .sum(lane => max(session.lanes[lane].size - progress[lane], 0))
-}
-
-pub proof fn a_step_leaves_fewer(session: Session, progress: [Int], step: Step) {
-  about steps_left(session, advanced(progress, step))
-  claim if session.is_ready(progress, step) {
-    steps_left(session, advanced(progress, step)) < steps_left(session, progress)
-  }
-}
-
 // The number of finished paths in a node's first few branches. A node where the schedule is
 // finished has no branches, and is one path itself.
 pub spec fn paths_before(session: Session, node: Node, few: Int) -> Int {
