@@ -41,6 +41,10 @@ pub spec fn class_number(session: Session, schedule: [Step]) -> Int {
   rank(session, search.root(session), schedule) + 1
 }
 
+pub spec fn numbered_schedule(session: Session, number: Int) -> [Step] {
+  unrank(session, search.root(session), number - 1)
+}
+
 // Two schedules share a number exactly when swaps of independent neighbors connect them.
 pub proof fn same_number_means_connected(session: Session, a: [Step], b: [Step]) {
   require session.is_legal(a), session.is_legal(b)
@@ -154,6 +158,7 @@ pub fn Classes.has_number(self, number: Nat) -> Bool {
 // Returns the schedule that stands for a class.
 pub fn Classes.representative(self, number: Nat) -> List<Step> {
   require @has_number(number)
+  claim result == numbered_schedule(@session, number.value())
   claim @session.is_legal(result)
   claim class_number(@session, result) == number.value()
   claim never panics

@@ -3,12 +3,12 @@ import big { Nat }
 import cli
 import io
 import system
-import ./classes { Classes, class_count, count_schedules }
+import ./classes { Classes, class_count, numbered_schedule, count_schedules }
 import ./lines { Mistake }
 import ./log_file
 import ./session { Session, Step }
 import ./session_file
-import ./shares { Machine }
+import ./shares { Machine, boundary }
 
 // Counts and numbers the truly different orders of a shared editing session.
 type Command =
@@ -58,13 +58,27 @@ fn read_session(file: cli.File) -> Session {
   session_file.parse(text) catch mistake { fail refusal(file.text(), mistake) }
 }
 
+fn print(text: Str) {
+  claim if succeeds { io.printed() == text.bytes }
+
+  io.with_stdout(add => add(text))
+}
+
 fn count(take session: Session) {
   schedules = count_schedules(session)
   io.with_stdout(add => add("schedules: {schedules}\nclasses: {Classes(session).count()}\n"))
 }
 
-// Returns a line such as "7: a1 b1 a2".
+// A line such as "7: a1 b1 a2", with a class's number and the names of its representative's steps.
+spec fn line_for(session: Session, number: Int) -> [u8] {
+  opaque
+  names = numbered_schedule(session, number).map(step => session.name_of(step) else [])
+  decimal(number) + ": " + names.join(" ") + "\n"
+}
+
 fn class_line(classes: Classes, number: Nat) -> Text {
+  claim result == line_for(classes.session, number.value())
+
   steps = classes.session.names(classes.representative(number))
   "{number}: {steps.join(" ")}\n"
 }
@@ -90,17 +104,38 @@ fn print_shares(total: Nat, machines: Machine) {
   )
 }
 
-fn list(classes: Classes, part: Part) {
-  share = shares.share(classes.count(), part.machine else 1, part.machines else 1)
-  var number = copy share.first
+// The line for each number from the first to the last, once and in order.
+spec fn listing(session: Session, first: Int, last: Int) -> [u8] {
+  range_list(first, last + 1).flat_map(number => line_for(session, number))
+}
 
-  // A share may be too long ever to finish, so this has to stop once output is lost.
-  io.with_stdout(
-    add => while share.has(number) {
-      add(class_line(classes, number))
-      number = number.add(Nat.from_u64(1))
+const page_bytes = 16_384
+
+fn list(classes: Classes, part: Part) {
+  spec total = class_count(classes.session)
+  spec first = boundary(total, (part.machine else 1) - 1, part.machines else 1) + 1
+  spec last = boundary(total, part.machine else 1, part.machines else 1)
+  claim if succeeds { io.printed() == listing(classes.session, first, last) }
+
+  share = shares.share(classes.count(), part.machine else 1, part.machines else 1)
+  var number = copy share.first, page = ""
+
+  // A share may be too long ever to finish, so this has to stop once output is lost. It prints a
+  // page at a time because a proof can't follow a `while` inside `with_stdout`.
+  while share.has(number) {
+    invariant first <= number.value() <= last + 1
+    invariant io.printed() is some(out)
+      and out + page.bytes == listing(classes.session, first, number.value() - 1)
+
+    page.add(class_line(classes, number))
+    number = number.add(Nat.from_u64(1))
+    if page.size >= page_bytes {
+      print(page)
+      page.clear()
     }
-  )
+  }
+
+  print(page)
 }
 
 // Returns a class that fits the logged steps, and warns if it isn't the only one.

@@ -38,7 +38,7 @@ fn covered(count: Nat, few: Int, machines: Machine) -> Nat {
   division.quotient
 }
 
-spec fn boundary(count: Int, few: Int, machines: Machine) -> Int { count * few / machines }
+pub spec fn boundary(count: Int, few: Int, machines: Machine) -> Int { count * few / machines }
 
 // Whether a number is in a machine's share, going by the two ends that `share` claims to return.
 spec fn is_given(count: Int, machine: Int, machines: Machine, number: Int) -> Bool {
