@@ -41,6 +41,13 @@ pub spec fn class_number(session: Session, schedule: [Step]) -> Int {
   rank(session, search.root(session), schedule) + 1
 }
 
+// The class has a schedule with this beginning.
+pub spec fn is_class_of(session: Session, beginning: [Step], number: Int) -> Bool {
+  any whole: List<Step> {
+    session.continues(beginning, whole) and class_number(session, whole) == number
+  }
+}
+
 pub spec fn numbered_schedule(session: Session, number: Int) -> [Step] {
   unrank(session, search.root(session), number - 1)
 }
@@ -307,13 +314,7 @@ pub fn Classes.candidates(self, beginning: [Step]) -> Candidates fails Violation
   claim if fails violation { @session.is_broken_by(beginning, violation) }
 
   claim if succeeds { @session.has_class_count(beginning, result.count.value()) }
-  claim if succeeds {
-    any whole: List<Step> {
-      beginning.is_prefix_of(whole)
-        and @session.is_legal(whole)
-        and class_number(@session, whole) == result.example.value()
-    }
-  }
+  claim if succeeds { is_class_of(@session, beginning, result.example.value()) }
 
   proof beginnings_can_run(@session, beginning)
   var progress = @session.replay(beginning)

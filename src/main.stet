@@ -3,7 +3,9 @@ import big { Nat }
 import cli
 import io
 import system
-import ./classes { Classes, class_count, numbered_schedule, count_schedules }
+import ./classes {
+  Classes, class_count, class_number, is_class_of, numbered_schedule, count_schedules,
+}
 import ./lines { Mistake }
 import ./log_file
 import ./session { Session, Step }
@@ -65,8 +67,23 @@ fn print(text: Str) {
 }
 
 fn count(take session: Session) {
+  claim if succeeds {
+    any schedules: Nat {
+      any classes: Nat {
+        session.has_schedule_count(schedules.value())
+          and session.has_class_count([], classes.value())
+          and io.printed()
+            == "schedules: "
+              + decimal(schedules.value())
+              + "\nclasses: "
+              + decimal(classes.value())
+              + "\n"
+      }
+    }
+  }
+
   schedules = count_schedules(session)
-  io.with_stdout(add => add("schedules: {schedules}\nclasses: {Classes(session).count()}\n"))
+  print("schedules: {schedules}\nclasses: {Classes(session).count()}\n")
 }
 
 // A line such as "7: a1 b1 a2", with a class's number and the names of its representative's steps.
@@ -84,6 +101,16 @@ fn class_line(classes: Classes, number: Nat) -> Text {
 }
 
 fn show(classes: Classes, arguments: [Digits]) {
+  claim (fails Refusal(_)) == any digits in arguments {
+    not (1 <= value_of_digits(digits, 10) <= class_count(classes.session))
+  }
+
+  claim if fails Refusal(_) { io.printed() == "" }
+  claim if succeeds {
+    io.printed()
+      == arguments.flat_map(digits => line_for(classes.session, value_of_digits(digits, 10)))
+  }
+
   numbers = arguments.map(
     digits => Nat.parse_decimal(digits, system.no_limit) else panic("it has only digits")
   )
@@ -94,7 +121,18 @@ fn show(classes: Classes, arguments: [Digits]) {
   io.with_stdout(add => for number in numbers { add(class_line(classes, number)) })
 }
 
+spec fn share_line(total: Int, machine: Int, machines: Machine) -> [u8] {
+  (first, last) = (boundary(total, machine - 1, machines) + 1, boundary(total, machine, machines))
+  range = if first <= last { decimal(first) + "-" + decimal(last) } else { "none" }
+  "machine " + decimal(machine) + ": " + range + "\n"
+}
+
 fn print_shares(total: Nat, machines: Machine) {
+  claim if succeeds {
+    io.printed() == range_list(1, machines + 1)
+      .flat_map(machine => share_line(total.value(), machine, machines))
+  }
+
   io.with_stdout(
     add => for machine in 1..=machines {
       share = shares.share(total, machine, machines)
@@ -138,8 +176,25 @@ fn list(classes: Classes, part: Part) {
   print(page)
 }
 
+spec fn can_be_logged(session: Session, steps: [Step], options: Logged) -> Bool {
+  if options.partial { session.can_begin(steps) } else { session.is_legal(steps) }
+}
+
+spec fn is_logged_class(session: Session, steps: [Step], options: Logged, number: Int) -> Bool {
+  if options.partial {
+    is_class_of(session, steps, number)
+  } else {
+    session.is_legal(steps) and number == class_number(session, steps)
+  }
+}
+
 // Returns a class that fits the logged steps, and warns if it isn't the only one.
 fn logged_class(classes: Classes, steps: [Step], options: Logged) -> Nat {
+  claim succeeds == can_be_logged(classes.session, steps, options)
+  claim if succeeds {
+    is_logged_class(classes.session, steps, options, result.value())
+  }
+
   claim if fails violation { classes.session.is_broken_by(steps, violation) }
   claim if succeeds { 1 <= result.value() <= class_count(classes.session) }
 
@@ -154,6 +209,19 @@ fn logged_class(classes: Classes, steps: [Step], options: Logged) -> Nat {
 
 fn identify(take session: Session, file: cli.FileOrDash, options: Logged) {
   proved require session.senders_exist()
+  claim if fails Refusal(_) {
+    io.printed() == ""
+      and every log_file.parse(_, _) returned log { not can_be_logged(session, log.steps, options) }
+  }
+
+  claim if succeeds {
+    any log_file.parse(_, _) returned log {
+      any number: Nat {
+        is_logged_class(session, log.steps, options, number.value())
+          and io.printed() == line_for(session, number.value())
+      }
+    }
+  }
 
   text = decode(file.text(), io.reader_or_stdin(file.path()).read_all())
   log = log_file.parse(session, text) catch mistake { fail refusal(file.text(), mistake) }
@@ -162,7 +230,7 @@ fn identify(take session: Session, file: cli.FileOrDash, options: Logged) {
     fail refusal(file.text(), log.explain(classes.session, violation))
   }
 
-  io.with_stdout(add => add(class_line(classes, number)))
+  print(class_line(classes, number))
 }
 
 fn run(command: Command) {
