@@ -20,7 +20,8 @@
 - A session is refused if it has no steps, if it deadlocks, or if no message arrives at a step on an
   `arrivals` line. A deadlock's message names the steps that wait for each other.
 - Users and steps can't share a name, and a user has one line, which may have no steps.
-- A name can't have a control character or a Unicode space in it.
+- A name can't have a control character or a Unicode space in it, begin with a byte-order mark, or
+  be only zero-width characters.
 - A step at which several messages arrive waits for all of them.
 - Classes are numbered in the order of their representatives, compared step by step. Steps are
   ranked as the `user` and `arrivals` lines list them, and a representative is its class's first

@@ -96,8 +96,11 @@ fn keyword_and_rest(line: Line) -> (Str, Str) {
   (line.text[..end], line.text[end..])
 }
 
+// A log skips blank lines and a byte-order mark, so neither may be mistaken for a name.
 fn is_name(word: Str) -> Bool {
-  not word.contains("->")
+  not word.is_blank()
+    and not word.starts_with("\u{feff}")
+    and not word.contains("->")
     and not word.starts_with("#")
     and word.chars.all(
       c => c is not ':' | '|' | ',' and not c.is_space() and not c.is_unsafe_to_print()

@@ -55,6 +55,15 @@ test "a name that a log couldn't spell, or that looks like two, is refused" {
   expect complaint(file).contains("can't be a name")
 }
 
+test "a name that a log would lose as a blank line or a byte-order mark is refused" {
+  name = each("\u{200b}", "\u{200c}\u{200d}", "\u{2060}", "\u{feff}", "\u{feff}a")
+  expect complaint("user p: a {name}").contains("can't be a name")
+}
+
+test "a name may have a joiner between its letters" {
+  expect complaint("user p: می\u{200c}نویسد") == "accepted"
+}
+
 test swaps {
   "user p: a b\nuser q: c d"                                  => ""
   "user p: a b\nuser q: c d\nindependent d | a"               => "a/d"
