@@ -118,3 +118,10 @@ pub spec fn has_independence(session: Session, lanes: [Declared], file: [Line]) 
     every b: Step { session.lists(a, b) == says_independent(lanes, file, a, b) }
   }
 }
+
+// Each step that's in no user's order waits for some message.
+pub spec fn has_no_unsent_arrival(session: Session, lanes: [Declared]) -> Bool {
+  every lane in 0..session.lanes.size {
+    if declared_user(lanes, lane) is none { session.senders(Step { lane, position: 0 }).size > 0 }
+  }
+}

@@ -1,9 +1,10 @@
 // Reads a session file. README.md describes the format.
 import bitset { BitSet }
 import ./file_meaning {
-  Declared, arrival_lanes, declared_lanes, declared_name, declared_user, has_independence,
-  has_messages, are_across, is_covered_by, is_message, is_named_in, is_whole_message, message_side,
-  says_independent, says_message, has_declared_steps, keyword_of, rest_of, user_lane,
+  Declared, are_across, arrival_lanes, declared_lanes, declared_name, declared_user,
+  has_declared_steps, has_independence, has_messages, has_no_unsent_arrival, is_covered_by,
+  is_message, is_named_in, is_whole_message, keyword_of, message_side, rest_of, says_independent,
+  says_message, user_lane,
 }
 import ./lines { Line, Mistake }
 import ./session { Session, Step, StepInfo }
@@ -17,7 +18,7 @@ type Draft {
   session: Session = Session { lanes: [] },
   names: Map<Text, Meaning> = Map(),
   arrivals: List<(Step, Int)> = [],  // Each step of an `arrivals` line, with that line's number.
-  declared: ProofOnly<List<Declared>> = proof_only([]),
+  declared: ProofOnly<List<Declared>> = proof_only([]),  // What the lines so far say its lanes are.
 }
 
 pub fn parse(file: Str) -> Session {
@@ -27,7 +28,10 @@ pub fn parse(file: Str) -> Session {
     has_declared_steps(result, lanes) and result.has_distinct_names()
   }
 
-  claim if succeeds { has_messages(result, lanes, written) }
+  claim if succeeds {
+    has_messages(result, lanes, written) and has_no_unsent_arrival(result, lanes)
+  }
+
   claim if succeeds { has_independence(result, lanes, written) }
 
   // Two steps may swap exactly when the file says so, and neither has to come first.
@@ -53,6 +57,7 @@ pub fn parse(file: Str) -> Session {
   var draft = declare_all(statements)
   for at, line in statements {
     invariant draft.has_lanes(draft.declared) and draft.declared == lanes
+    invariant draft.knows_its_arrivals()
     invariant has_messages(draft.session, lanes, statements[..at])
     invariant has_independence(draft.session, lanes, statements[..at])
 
@@ -68,13 +73,15 @@ pub fn parse(file: Str) -> Session {
 fn declare_all(statements: [Line]) -> Draft {
   claim if succeeds { result.declared == declared_lanes(statements) }
   claim if succeeds {
-    result.has_lanes(result.declared) and is_bare(result.session)
+    result.has_lanes(result.declared) and is_bare(result.session) and result.knows_its_arrivals()
   }
 
   var draft = Draft {}
   for at, line in statements {
     invariant draft.declared == declared_lanes(statements[..at])
-    invariant draft.has_lanes(draft.declared) and is_bare(draft.session)
+    invariant draft.has_lanes(draft.declared)
+      and is_bare(draft.session)
+      and draft.knows_its_arrivals()
 
     match keyword_and_rest(line) {
       ("user", rest) => draft.add_user(line, rest)
@@ -133,6 +140,7 @@ fn Draft.declare(edit self, line: Line, name: Str, meaning: Meaning) {
 fn Draft.add_lane(edit self, line: Line, names: [Str]) -> Size {
   proved require @has_lanes(@declared), is_bare(@session)
   claim if succeeds { @has_lanes(@declared) and is_bare(@session) }
+  claim @arrivals == old @arrivals
   claim if succeeds {
     result == old @declared.size
       and @declared == old @declared + [Declared { user: none, steps: names }]
@@ -164,6 +172,7 @@ fn Draft.add_user(edit self, line: Line, rest: Str) {
   proved require @has_lanes(@declared), is_bare(@session)
   claim if succeeds { @has_lanes(@declared) and is_bare(@session) }
   claim if succeeds { @declared == old @declared + [user_lane(rest)] }
+  claim if succeeds and (old self).knows_its_arrivals() { @knows_its_arrivals() }
 
   (head, tail) = rest.cut(':')
   ([name], some(steps)) =
@@ -178,11 +187,13 @@ fn Draft.add_arrivals(edit self, line: Line, rest: Str) {
   proved require @has_lanes(@declared), is_bare(@session)
   claim if succeeds { @has_lanes(@declared) and is_bare(@session) }
   claim if succeeds { @declared == old @declared + arrival_lanes(rest) }
+  claim if succeeds and (old self).knows_its_arrivals() { @knows_its_arrivals() }
 
   names = rest.trim().strip_prefix(":") else fail line.mistake("expected 'arrivals: STEP...'")
   for at, name in names.words().list() {
     invariant @has_lanes(@declared) and is_bare(@session)
     invariant @declared == old @declared + arrival_lanes(rest)[..at]
+    invariant if (old self).knows_its_arrivals() { @knows_its_arrivals() }
 
     lane = @add_lane(line, [name])
     @arrivals.push((Step { lane, position: 0 }, line.number))

@@ -56,3 +56,11 @@ spec fn differs_only_in_lists(session: Session, before: Session) -> Bool {
       and session.senders(step) == before.senders(step)
   }
 }
+
+spec fn Draft.knows_its_arrivals(self) -> Bool {
+  every lane in 0..@session.lanes.size {
+    if declared_user(@declared, lane) is none {
+      any (step, _) in @arrivals { step == Step { lane, position: 0 } }
+    }
+  }
+}
