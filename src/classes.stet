@@ -177,6 +177,8 @@ pub fn Classes.representative(self, number: Nat) -> List<Step> {
   var schedule = List<Step>(), state = search.start(@session), number_below = copy number
   while not @session.is_finished(state.progress) {
     invariant is_counted(@counts, state.node())
+
+    // The number stays among the paths below the state, so some branch has it.
     invariant 1 <= number_below.value() <= paths(@session, state.node())
     invariant schedule + unrank(@session, state.node(), number_below.value() - 1) == whole
     decreases steps_left(@session, state.progress)
@@ -238,6 +240,7 @@ pub fn Classes.number_of(self, schedule: [Step]) -> Nat fails Violation {
   proof rank_is_in_range(@session, search.root(@session), schedule)
   var rest = copy schedule, state = search.start(@session), number = Nat.from_u64(1)
   while not rest.is_empty() {
+    // The class of the remaining steps stays below the state, so some branch has it.
     invariant is_counted(@counts, state.node()) and fits(@session, state.node(), rest)
     invariant number.value() + rank(@session, state.node(), rest)
       == class_number(@session, schedule)

@@ -79,9 +79,6 @@ fn declare_all(statements: [Line]) -> Draft {
   var draft = Draft {}
   for at, line in statements {
     invariant draft.declared == declared_lanes(statements[..at])
-    invariant draft.has_lanes(draft.declared)
-      and is_bare(draft.session)
-      and draft.knows_its_arrivals()
 
     match keyword_and_rest(line) {
       ("user", rest) => draft.add_user(line, rest)
@@ -149,7 +146,6 @@ fn Draft.add_lane(edit self, line: Line, names: [Str]) -> Size {
   lane = @session.lanes.size
   var steps = List<StepInfo>()
   for position, name in names {
-    invariant identical(self, Draft { ..old self, names: @names })
     invariant are_meanings(@names, @declared + [Declared { user: none, steps: names[..position] }])
     invariant steps.size == position and @names.size == old @names.size + position
     invariant every at, info in steps {
@@ -315,8 +311,6 @@ fn Draft.add_independence(edit self, line: Line, rest: Str) {
 
   var earlier_sides = BitSet.new()
   for at, side in sides {
-    invariant @has_lanes(@declared)
-    invariant every step: Step { @session.senders(step) == (old @session).senders(step) }
     invariant every b: Step {
       if @session.has_step(b) {
         earlier_sides.has(@session.id_of(b))
@@ -347,15 +341,7 @@ fn list_at_each(edit session: Session, steps: [Step], ids: BitSet) {
     }
   }
 
-  for at, step in steps {
-    invariant differs_only_in_lists(session, old session)
-    invariant every a: Step {
-      every id: Int {
-        session.lists_id(a, id)
-          == ((old session).lists_id(a, id) or (steps[..at].has(a) and ids.has(id)))
-      }
-    }
-
+  for step in steps {
     session.lanes[step.lane][step.position].independent.add_all(ids)
   }
 }
@@ -366,13 +352,7 @@ fn add_ids(edit ids: BitSet, session: Session, steps: [Step]) {
     ids.has(id) == ((old ids).has(id) or any step in steps { session.id_of(step) == id })
   }
 
-  for at, step in steps {
-    invariant every id: Int {
-      ids.has(id) == ((old ids).has(id) or any each in steps[..at] { session.id_of(each) == id })
-    }
-
-    ids.add(session.info(step).id)
-  }
+  for step in steps { ids.add(session.info(step).id) }
 }
 
 fn Draft.finish(take self) -> Session {

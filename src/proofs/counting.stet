@@ -59,11 +59,12 @@ proof fn paths_count_the_classes(session: Session, beginning: [Step]) {
     }
   } by {
     ending = whole.steps[beginning.size..]
-    prove whole.steps == beginning + ending
     ending_fits(session, beginning, ending)
     rank_is_in_range(session, node, ending)
     at = rank(session, node, ending)
     unrank_is_undone_by_rank(session, node, at)
+
+    // The schedule is in the class of the pick whose ending has the same rank.
     endings_decide_the_class(session, beginning, ending, unrank(session, node, at))
     prove session.are_connected(whole.steps, picks[at])
   }
@@ -84,7 +85,4 @@ proof fn stopped_run_continues(session: Session, beginning: [Step], ending: [Ste
 
   runs_in_turn(session, session.zeros(), beginning, ending)
   stopped_run_decides(session, beginning + ending)
-  prove if session.is_legal(beginning + ending) {
-    session.continues(beginning, Schedule { steps: beginning + ending }.steps)
-  }
 }

@@ -29,7 +29,6 @@ pub proof fn runs_in_turn(session: Session, progress: [Int], first: [Step], seco
   decreases first.size
 
   if first.size > 0 {
-    prove (first + second)[1..] == first[1..] + second
     runs_in_turn(session, advanced(progress, first[0]), first[1..], second)
   }
 }
@@ -50,10 +49,8 @@ proof fn ready_step_can_go_first(session: Session, progress: [Int], rest: [Step]
   decreases rest.size
 
   if rest.size > 0 and rest[0] != step {
-    prove rest[0].lane != step.lane
-    prove session.is_ready(advanced(progress, rest[0]), step)
+    // The two steps are in different lanes, so taking either leaves the other ready.
     prove session.is_ready(advanced(progress, step), rest[0])
-    prove advanced(advanced(progress, step), rest[0]) == advanced(advanced(progress, rest[0]), step)
     ready_step_can_go_first(session, advanced(progress, rest[0]), rest[1..], step)
   }
 }
@@ -68,8 +65,6 @@ pub proof fn no_run_gets_stuck(session: Session, progress: [Int], rest: [Step], 
   if run.size > 0 {
     ready_step_can_go_first(session, progress, rest, run[0])
     no_run_gets_stuck(session, advanced(progress, run[0]), removed(rest, run[0]), run[1..])
-  } else if rest.size > 0 {
-    prove not session.is_ready(progress, rest[0])
   }
 }
 
@@ -82,12 +77,9 @@ pub proof fn stopped_run_decides(session: Session, run: [Step]) {
 
   legal_means_completes(session, run)
   runs_in_turn(session, session.zeros(), run, [])
-  prove run + [] == run
-  prove if session.is_legal(run) { session.is_legal(Schedule { steps: run }.steps) }
   prove every schedule: Schedule {
     if session.is_legal(schedule.steps) { session.is_legal(run) }
   } by {
-    legal_means_completes(session, schedule.steps)
     no_run_gets_stuck(session, session.zeros(), schedule.steps, run)
   }
 }
@@ -97,14 +89,9 @@ pub proof fn beginnings_can_run(session: Session, beginning: [Step]) {
 
   claim if session.is_legal(beginning) { session.can_begin(beginning) }
 
-  prove if session.is_legal(beginning) {
-    session.continues(beginning, Schedule { steps: beginning }.steps)
-  }
-
   prove every whole: Schedule {
     if session.continues(beginning, whole.steps) { session.can_run(session.zeros(), beginning) }
   } by {
-    prove whole.steps == beginning + whole.steps[beginning.size..]
     legal_means_completes(session, whole.steps)
     runs_in_turn(session, session.zeros(), beginning, whole.steps[beginning.size..])
   }

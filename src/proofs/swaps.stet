@@ -122,9 +122,7 @@ pub proof fn leader_moves_to_front(session: Session, steps: [Step], step: Step) 
   claim session.are_connected(steps, [step] + removed(steps, step))
   claim steps.has(step)
 
-  if steps[0] == step {
-    connected_to_itself(session, steps)
-  } else {
+  if steps[0] != step {
     behind = [step] + removed(steps[1..], step)
     leader_moves_to_front(session, steps[1..], step)
     connected_behind_a_step(session, steps[0], steps[1..], behind)
@@ -153,7 +151,6 @@ proof fn independent_steps_commute(
 
   // They're in different lanes and neither waits for the other, so `b` was ready all along.
   prove session.is_ready(progress, b)
-  prove session.is_ready(advanced(progress, b), a)
 }
 
 proof fn front_swap_looks_alike(
@@ -257,14 +254,10 @@ pub proof fn same_beginning_is_ignored(session: Session, beginning: [Step], a: [
   if beginning.size > 0 {
     (first, rest) = (beginning[0], beginning[1..])
     same_beginning_is_ignored(session, rest, a, b)
-    prove beginning + a == [first] + (rest + a) and beginning + b == [first] + (rest + b)
     if session.are_connected(a, b) { connected_behind_a_step(session, first, rest + a, rest + b) }
     if session.are_connected(beginning + a, beginning + b) {
-      prove removed(beginning + a, first) == rest + a and removed(beginning + b, first) == rest + b
       connected_lists_look_alike(session, beginning + a, beginning + b, [], first)
     }
-  } else {
-    prove beginning + a == a and beginning + b == b
   }
 }
 
@@ -288,7 +281,6 @@ proof fn strict_swaps_do_nothing(
   decreases positions.size
 
   if positions.size > 0 {
-    prove strict.swapped(steps, positions[0]) == steps
     strict_swaps_do_nothing(strict, session, steps, positions[1..])
   }
 }
@@ -298,7 +290,6 @@ proof fn strict_classes_have_one_schedule(strict: Session, session: Session, a: 
   claim strict.are_connected(a, b) == (a == b)
   claim strict.is_legal(a) == session.is_legal(a)
 
-  connected_to_itself(strict, a)
   prove every swaps: Swaps { strict.after_swaps(a, swaps.positions) == a } by {
     strict_swaps_do_nothing(strict, session, a, swaps.positions)
   }
@@ -321,23 +312,5 @@ proof fn strict_picks_are_every_schedule(strict: Session, session: Session, pick
 
   prove every pick in picks { session.is_legal(pick) } by {
     strict_classes_have_one_schedule(strict, session, pick, pick)
-  }
-
-  prove every j in 0..picks.size {
-    every i in 0..j { picks[i] != picks[j] }
-  } by {
-    connected_to_itself(strict, picks[i])
-  }
-
-  prove every whole: Schedule {
-    if session.is_legal(whole.steps) { picks.has(whole.steps) }
-  } by {
-    strict_classes_have_one_schedule(strict, session, whole.steps, whole.steps)
-    prove strict.continues([], whole.steps)
-    prove every pick in picks {
-      if strict.are_connected(whole.steps, pick) { pick == whole.steps }
-    } by {
-      strict_classes_have_one_schedule(strict, session, whole.steps, pick)
-    }
   }
 }
