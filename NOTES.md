@@ -15,6 +15,10 @@
 4. Every number from 1 to the count names a class, and the schedule printed for it is in that class.
 5. The machines' shares cover every number once.
 6. A log that couldn't have happened is never given a number.
+7. A log that could have happened is always given one. With `--partial`, so is every beginning of one.
+8. The counts of schedules, of classes and of the classes that fit a partial log are exact.
+9. A session has every step and message in its file, and only the independence that the file states.
+10. A session is refused as a deadlock exactly when it has no legal schedule.
 
 ## Other rules
 - A session is refused if it has no steps, if it deadlocks, or if no message arrives at a step on an

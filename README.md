@@ -61,23 +61,61 @@ edits each (2.4 trillion classes) take about 20 s and 1.4 GB.
 
 ## What's proved, and what's tested
 
-These are proved for every session, once its file has been read:
+These are proved for every session file and log.
 
+**Reading.** [src/file_meaning.stet](src/file_meaning.stet) defines what a file's lines say.
+
+- If a session file is accepted, the session has exactly its steps, in their order, and exactly its
+  messages. Every step on an `arrivals` line waits for a message.
+- Two steps count as independent exactly when an `independent` line has them, or their users, on
+  different sides, and no user's order or message ties them together.
+- A file with no other mistake is refused as a deadlock exactly when it has no legal schedule. The
+  steps that are found do wait for each other in a circle.
+- If a log is accepted, its steps are its words, with none dropped or moved.
+
+**Counting and numbering.**
+
+- `count` prints the exact number of legal schedules, and the exact number of classes.
 - A representative has every step once, keeps each user's steps in order, and never delivers a
   message before it's sent.
 - Two legal schedules get the same number exactly when swaps of independent neighbors connect them.
 - Every legal schedule gets a number from 1 to the count of classes, and each such number's
-  representative gets that number back. So the count of classes is exact.
-- A log that isn't a legal schedule gets no number. With `--partial`, the class that's found has a
-  legal schedule which begins as the log does.
+  representative gets that number back.
+- `show` prints each number that it's given with that number's representative. It refuses, and
+  prints nothing, exactly when one of them doesn't exist.
+
+**Shares.**
+
 - Every number is in exactly one machine's share, and the shares' sizes differ by at most one.
+  `shares` prints their ranges.
+- `list` prints each number of its share once, in order, with that number's representative.
 
-The proofs are about the answers that the program gives. They don't show that it always finishes.
+**Logs.**
 
-The rest is only tested: reading session files and logs, finding deadlocks, the command line and
-what it prints (including that `list` goes through all of a share), the count of legal schedules,
-and that `--partial` accepts every possible beginning and counts the classes that fit. The tests
-compare the counts and the numbering with a model that lists every schedule of a small session and
-tries every swap.
+- Once a log has been read, `identify` accepts it exactly when it's a legal schedule, and prints its
+  class.
+- With `--partial`, it accepts it exactly when some legal schedule begins that way. The class that it
+  prints has such a schedule, and its count of the classes that fit is exact.
 
-The program takes your word for which steps are independent.
+**Always an answer.** Once its command line has been read, no command panics. Parsing a file, finding
+a deadlock, counting, and working out a representative, a share or a log's class all come to an end.
+
+The proofs stop here:
+
+- They don't limit time or memory, and a wide session can run out of both. They also allow the
+  library for big numbers to run out of stack, and they rely on the libraries' own claims.
+- What a command prints is proved for the runs in which no output is lost.
+- The program takes your word for which steps are independent.
+
+The rest is only tested:
+
+- That a file or a log which follows the format is accepted, and which names are allowed.
+- The command line, handing each command the right files, options and count, and the exit codes.
+- The words and line numbers of messages, including the warning that several classes fit a log.
+- That a representative is its class's first schedule, and that classes are numbered in that order.
+
+The tests draw session files with users' names, several sides and arrivals, shuffled lines and
+deadlocks. Up to 7 steps, they compare the answers with a model that lists every schedule and tries
+every swap. Up to 14, they compare the counts with a formula, and check which swaps keep a number.
+Up to 70, they compare each message and independent pair with the file. Scripts run the built
+program on very wide and very long sessions.
