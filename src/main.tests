@@ -127,6 +127,15 @@ test "--partial accepts a log that stops early, and warns if several classes fit
   })
 }
 
+test "a comment ends at a lone carriage return, in a session and in a log" with scenarios {
+  session = "user ann: a\nuser bob: b\n# Bob gets Ann's edit.\rmessage a -> b\n"
+  scenarios.run(main, autostart: false, files: [("mixed", session)], () => {
+    expect run_command("list mixed") == printed("1: a b\n")
+    expect run_command("identify mixed - --partial", input: "# run 12\rb\ra\r")
+      == refused("-:2: 'b' arrives before 'a' has sent its message")
+  })
+}
+
 table BadLog | text: Str      | complaint: Str {
   unknown    | "a1\na3"       | "-:2: no step is named 'a3'"
   user       | "ann"          | "-:1: no step is named 'ann'"
