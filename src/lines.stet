@@ -22,9 +22,18 @@ spec fn contents(all: [[u8]]) -> [[u8]] {
     .map(text => text.trim())
 }
 
+// What may end a line, apart from LF and CR LF.
+const other_line_ends: List<Text> = ["\r", "\u{85}", "\u{2028}", "\u{2029}"]
+
+// The file's lines, cut at LF, at CR LF and at the first few of the other line ends.
+spec fn lines_of(file: Str, few: Int) -> [[u8]] {
+  end = other_line_ends.get(few - 1) else return file.trim_prefix("\u{feff}").lines()
+  lines_of(file, few - 1).flat_map(line => line.text_parts(end))
+}
+
 // Returns the lines that hold more than a comment.
 pub fn split(file: Str) -> List<Line> {
-  claim result.map(line => line.text.bytes) == contents(file.trim_prefix("\u{feff}").lines())
+  claim result.map(line => line.text.bytes) == contents(lines_of(file, other_line_ends.size))
 
   var found = List<Line>()
   for index, line in file.trim_prefix("\u{feff}").lines() {
