@@ -26,6 +26,7 @@
 - Users and steps can't share a name, and a user has one line, which may have no steps.
 - A name can't have a control character or a Unicode space in it, begin with a byte-order mark, or
   be only zero-width characters.
+- In a session or a log, a line and its comment end at LF, CR LF, CR, U+0085, U+2028 or U+2029.
 - A step at which several messages arrive waits for all of them.
 - Classes are numbered in the order of their representatives, compared step by step. Steps are
   ranked as the `user` and `arrivals` lines list them, and a representative is its class's first

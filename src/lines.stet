@@ -36,12 +36,33 @@ pub fn split(file: Str) -> List<Line> {
   claim result.map(line => line.text.bytes) == contents(lines_of(file, other_line_ends.size))
 
   var found = List<Line>()
-  for index, line in file.trim_prefix("\u{feff}").lines() {
+  for index, line in all_lines(file) {
     text = without_comment(line)
     if not text.is_blank() { found.push(Line { number: index + 1, text: text.trim() }) }
   }
 
   found
+}
+
+fn all_lines(file: Str) -> List<Str> {
+  claim result == lines_of(file, other_line_ends.size)
+
+  var all = file.trim_prefix("\u{feff}").lines()
+  for few, end in other_line_ends {
+    invariant all == lines_of(file, few)
+
+    all = cut_each(all, end)
+  }
+
+  all
+}
+
+fn cut_each(texts: [Str], end: Str) -> List<Str> {
+  claim result == texts.flat_map(text => text.bytes.text_parts(end))
+
+  var parts = List<Str>()
+  for text in texts { parts.append(text.split_text(end)) }
+  parts
 }
 
 // Only a # that begins a word starts a comment, so that a name such as edit#1 isn't cut short.
