@@ -37,6 +37,21 @@ test "both counts match the model's" (seed: u64) {
   expect counts(world.file()) == "{world.schedules().size} {world.classes().size}"
 }
 
+// One edit is sent to readers who can't affect each other.
+fn broadcast(readers: Size) -> Text {
+  got = List.filled_by(readers, at => "got{at}")
+  """
+    user ann: edit
+    arrivals: {got.join(" ")}
+    message edit -> {got.join(" ")}
+    independent {got.join(" | ")}
+    """
+}
+
+test "a session with one class only needs a state for each step, and one for the start" {
+  expect Classes(session_file.parse(broadcast(12))).counts.size == 14
+}
+
 fn nat(number: Int) -> Nat { Nat.from_u64(u64(number)) }
 
 fn shown(classes: Classes, number: Nat) -> Text {
