@@ -181,3 +181,10 @@ test "in a larger session, a swap keeps the number exactly when it's harmless" (
     expect (found == number) == world.can_swap(schedule[at - 1], schedule[at])
   }
 }
+
+// So the table has at most one state for each step of each class, however wide the session is.
+test "every state in the table is on the way to some class" (seed: u64) {
+  var rng = random.new(seed)
+  classes = Classes(session_file.parse(larger_world(edit rng).file()))
+  expect classes.counts.count((_, paths_below) => paths_below.is_zero()) == 0
+}
