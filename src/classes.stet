@@ -6,14 +6,15 @@ import ./search { Branch, Node, State, are_branches, child, moves, paths, paths_
 import ./session {
   Schedule, Schedules, Session, Step, Violation, beginnings_can_run, connected_behind_a_step,
   connected_lists_look_alike, connected_to_itself, connections_chain, connections_reverse,
-  independence_is_mutual, leader_moves_to_front, legal_means_completes, progress_after, removed,
-  runs_in_turn, runs_stay_in_range, same_beginning_is_ignored, steps_left, stopped_run_decides,
-  strict_classes_count_schedules,
+  independence_is_mutual, leader_moves_to_front, legal_means_completes, progress_after,
+  ready_step_can_go_first, advanced, removed, runs_in_turn, runs_stay_in_range,
+  same_beginning_is_ignored, steps_left, stopped_run_decides, strict_classes_count_schedules,
 }
 
-part proofs/counting, proofs/ending, proofs/numbering
+part proofs/counting, proofs/dead_ends, proofs/ending, proofs/numbering
 
-// `counts` has the number of finished paths below each state that the search can reach.
+// `counts` has the number of finished paths below each state that the search can reach. It leaves
+// out the dead ends, which have none, and may outnumber the classes exponentially.
 pub type Classes { pub readonly session: Session, counts: Map<State, Nat> }
   claim are_right(@session, @counts)
   claim is_counted(@counts, search.root(@session)) and is_closed(@session, @counts)
@@ -26,11 +27,15 @@ spec fn is_counted(counts: Map<State, Nat>, node: Node) -> Bool {
   any state, _ in counts { state.node() == node }
 }
 
-// Whatever a counted state leads to is counted too.
+spec fn is_settled(session: Session, counts: Map<State, Nat>, node: Node) -> Bool {
+  is_counted(counts, node) or paths(session, node) == 0
+}
+
+// Whatever a counted state leads to is counted too, unless it's a dead end.
 spec fn is_closed(session: Session, counts: Map<State, Nat>) -> Bool {
   every state, _ in counts {
     session.is_in_range(state.progress) and every step in moves(session, state.node()) {
-      is_counted(counts, child(session, state.node(), step))
+      is_settled(session, counts, child(session, state.node(), step))
     }
   }
 }
@@ -73,9 +78,11 @@ spec fn Frame.is_right(self, session: Session) -> Bool {
     and @total.value() == paths_before(session, @state.node(), @next)
 }
 
-spec fn Frame.is_covered_by(self, counts: Map<State, Nat>) -> Bool {
+spec fn Frame.is_covered_by(self, session: Session, counts: Map<State, Nat>) -> Bool {
   every at, branch in @branches {
-    if at < @next { counts.has(branch.state) }
+    if at < @next {
+      counts.has(branch.state) or paths(session, branch.state.node()) == 0
+    }
   }
 }
 
@@ -86,6 +93,43 @@ fn Frame.new(session: Session, take state: State) -> Frame {
   branches = search.branches(session, state)
   total = Nat.from_u64(if session.is_finished(state.progress) { 1 } else { 0 })
   Frame { state, branches, next: 0, total }
+}
+
+// Returns true if a step that has just fallen asleep can never be woken, so that no path below the
+// state finishes. Taking a step never keeps another from waking, so it's enough to try one run. The
+// steps that were already asleep in the parent were tried when they fell asleep.
+fn is_dead_end(session: Session, parent: State, state: State) -> Bool {
+  proved require session.is_in_range(state.progress), sleepers_are_ready(session, state.node())
+  claim if result { paths(session, state.node()) == 0 }
+  claim never panics
+  claim terminates
+
+  if state.asleep.all(step => parent.asleep.has(step)) { return false }
+
+  var progress = copy state.progress, asleep = copy state.asleep
+  spec has_path = paths(session, state.node()) > 0
+  spec var rest = unrank(session, state.node(), 0)
+  prove if has_path { fits(session, state.node(), rest) } by {
+    unrank_is_undone_by_rank(session, state.node(), 0)
+  }
+
+  while asleep.any(step => not parent.asleep.has(step)) {
+    // If there's a way to finish, this run keeps one open.
+    invariant if has_path { fits(session, Node { progress, asleep }, rest) }
+    invariant session.is_in_range(progress)
+    invariant sleepers_are_ready(session, Node { progress, asleep })
+    decreases steps_left(session, progress)
+
+    spec before = Node { progress, asleep }
+    proof some_step_is_awake(session, before, rest)
+    step = session.ready_steps(progress).first_where(each => not asleep.has(each)) else return true
+    progress[step.lane] += 1
+    asleep.retain(other => session.can_swap(step, other))
+    proof awake_step_can_go_first(session, before, rest, step, Node { progress, asleep })
+    spec rest = removed(rest, step)
+  }
+
+  false
 }
 
 // Counts the finished paths below `root` and below each state that it leads to, visiting each once.
@@ -101,7 +145,8 @@ fn count_paths(session: Session, root: State) -> Map<State, Nat> {
   var stack: List<Frame> = [Frame(session, root)]
   while stack.pop() is some(popped) {
     invariant are_right(session, counts) and every each in stack { each.is_right(session) }
-    invariant is_closed(session, counts) and every each in stack { each.is_covered_by(counts) }
+    invariant is_closed(session, counts)
+      and every each in stack { each.is_covered_by(session, counts) }
     invariant if stack.size > 0 { stack[0].state == root } else { counts.has(root) }
     invariant every at in 1..stack.size { stack[at - 1].waits_for(stack[at].state) }
     decreases visits_left(session, counts, stack)
@@ -109,11 +154,16 @@ fn count_paths(session: Session, root: State) -> Map<State, Nat> {
     spec before = popped
     var frame = take popped
     while frame.next < frame.branches.size {
-      invariant frame.is_right(session) and frame.is_covered_by(counts)
+      invariant frame.is_right(session) and frame.is_covered_by(session, counts)
       invariant before.next <= frame.next
 
-      count = counts.get(frame.branches[frame.next].state) else break
-      frame.total = frame.total.add(count)
+      below = frame.branches[frame.next].state
+      if counts.get(below) is some(count) {
+        frame.total = frame.total.add(count)
+      } else if not is_dead_end(session, frame.state, below) {
+        break
+      }
+
       frame.next += 1
     }
 
@@ -139,13 +189,15 @@ pub fn Classes.new(take session: Session) -> Classes {
   Classes { session, counts }
 }
 
+const no_paths = Nat.zero()
+
 fn Classes.count_below(self, state: State) -> read Nat {
-  proved require is_counted(@counts, state.node())
+  proved require is_settled(@session, @counts, state.node())
   claim never panics
   claim terminates
   claim result.value() == paths(@session, state.node())
 
-  @counts.get(state) else panic("every state that the search can reach has been counted")
+  @counts.get(state) else no_paths
 }
 
 pub fn Classes.count(self) -> Nat {
@@ -250,6 +302,7 @@ pub fn Classes.number_of(self, schedule: [Step]) -> Nat fails Violation {
     at = rest.find(branch.step) else panic("a step that can lead a list is in it")
     proof removed_at(rest, branch.step, at)
     _ = rest.remove(at)
+    proof rank_is_in_range(@session, branch.state.node(), rest)
     state = branch.state
     number = number.add(to_the_left)
   }
@@ -264,7 +317,7 @@ fn Classes.branch_for(self, state: State, rest: [Step]) -> (Branch, Nat) {
   proved require is_counted(@counts, state.node()), chosen < moves(@session, state.node()).size
   claim never panics
   claim terminates
-  claim is_counted(@counts, result.0.state.node())
+  claim is_settled(@session, @counts, result.0.state.node())
   claim is_branch(@session, state.node(), chosen, result.0)
   claim result.1.value() == paths_before(@session, state.node(), chosen)
 

@@ -26,6 +26,19 @@ printf 'schedules: 75582666298780785259315200\nclasses: 3023044929692\n' | diff 
 tail -n 1 share | diff - last
 cut -d: -f2 last | "$PROGRAM" identify wide - | diff - last
 
+# One edit goes to 60 readers, and only the first and the last of them affect each other.
+{
+  echo user ann: edit
+  echo arrivals: $(seq -f got%g 60)
+  echo message edit '->' $(seq -f got%g 60)
+  echo independent got1 got60 $(seq -f '| got%g' 2 59)
+} > readers
+"$PROGRAM" list readers > out
+{ echo 1: edit $(seq -f got%g 60); echo 2: edit $(seq -f got%g 2 60) got1; } > expected
+diff expected out
+tail -n 1 expected > second
+echo edit $(seq -f got%g 60 -1 1) | "$PROGRAM" identify readers - | diff - second
+
 # One user takes 100,000 steps, and another's one step only conflicts with two of them.
 {
   echo user ann: $(seq -f a%.0f 100000)

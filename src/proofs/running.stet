@@ -43,7 +43,7 @@ pub proof fn runs_stay_in_range(session: Session, progress: [Int], run: [Step]) 
   }
 }
 
-proof fn ready_step_can_go_first(session: Session, progress: [Int], rest: [Step], step: Step) {
+pub proof fn ready_step_can_go_first(session: Session, progress: [Int], rest: [Step], step: Step) {
   require session.completes(progress, rest), session.is_ready(progress, step)
   claim session.completes(advanced(progress, step), removed(rest, step))
   decreases rest.size
