@@ -52,6 +52,10 @@ test "a session with one class only needs a state for each step, and one for the
   expect Classes(session_file.parse(broadcast(12))).counts.size == 14
 }
 
+test "the schedules of an edit with 30 readers are counted in time" {
+  expect counts(broadcast(30)) == "265252859812191058636308480000000 1"  // That's 30 factorial.
+}
+
 fn nat(number: Int) -> Nat { Nat.from_u64(u64(number)) }
 
 fn shown(classes: Classes, number: Nat) -> Text {
