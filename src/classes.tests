@@ -192,3 +192,27 @@ test "every state in the table is on the way to some class" (seed: u64) {
   classes = Classes(session_file.parse(larger_world(edit rng).file()))
   expect classes.counts.count((_, paths_below) => paths_below.is_zero()) == 0
 }
+
+fn factorial(n: Int) -> Nat {
+  var product = nat(1)
+  for factor in 1..=n { product = product.mul(nat(factor)) }
+  product
+}
+
+// This would run out of time if the work were the product of the groups' work, and not its sum.
+test "groups that send each other nothing may be interleaved in any way" (seed: u64) {
+  var rng = random.new(seed), file = "user host: start\n", size = 0
+  var each_alone = nat(1), reorderings = nat(1)
+  for group in 0..10 {
+    world = World.draw(edit rng, 1 + rng.below(5))
+    steps = model.names(world.declared())
+    text = world.file() + "message\tstart -> {steps}\n"
+    file.add(text.replace(" s", " g{group}s").replace(" u", " g{group}u"))
+    size += world.size
+    each_alone = each_alone.mul(nat(world.schedules().size))
+    reorderings = reorderings.mul(factorial(world.size))
+  }
+
+  expect count_schedules(session_file.parse(file)).mul(reorderings)
+    == each_alone.mul(factorial(size))
+}
