@@ -346,18 +346,6 @@ fn can_lead(session: Session, steps: [Step], step: Step) -> Bool {
   false
 }
 
-// Returns the number of legal schedules. If nothing may swap, each is a class of its own.
-pub fn count_schedules(session: Session) -> Nat {
-  claim session.has_schedule_count(result.value())
-  claim never panics
-  claim terminates
-
-  strict = Classes(session.without_independence())
-  count = strict.count()
-  proof strict_classes_count_schedules(strict.session, session, count.value())
-  count
-}
-
 // One of the classes that have a schedule with a given beginning, and how many of them there are.
 pub data Candidates { example: Nat, count: Nat }
 

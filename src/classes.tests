@@ -1,6 +1,7 @@
 import random
 import ./log_file
 import ./model { World }
+import ./schedules { count_schedules }
 import ./session_file
 
 fn counts(file: Str) -> Text {

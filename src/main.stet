@@ -3,11 +3,10 @@ import big { Nat }
 import cli
 import io
 import system
-import ./classes {
-  Classes, class_count, class_number, is_class_of, numbered_schedule, count_schedules,
-}
+import ./classes { Classes, class_count, class_number, is_class_of, numbered_schedule }
 import ./lines { Mistake }
 import ./log_file
+import ./schedules { count_schedules }
 import ./session { Session, Step }
 import ./session_file
 import ./shares { Machine, boundary }
@@ -67,6 +66,7 @@ fn print(text: Str) {
 }
 
 fn count(take session: Session) {
+  proved require session.senders_exist()
   claim if succeeds {
     any schedules: Nat {
       any classes: Nat {

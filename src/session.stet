@@ -195,7 +195,7 @@ pub fn Session.can_swap(self, a: Step, b: Step) -> Bool {
   is_declared and not first.senders.has(b) and not second.senders.has(a)
 }
 
-pub fn Session.without_independence(self) -> Session {
+pub spec fn Session.without_independence(self) -> Session {
   claim result.is_strict_version_of(self)
 
   Session {

@@ -33,6 +33,9 @@ cut -d: -f2 last | "$PROGRAM" identify wide - | diff - last
   echo message edit '->' $(seq -f got%g 60)
   echo independent got1 got60 $(seq -f '| got%g' 2 59)
 } > readers
+"$PROGRAM" count readers > out
+factorial=8320987112741390144276341183223364380754172606361245952449277696409600000000000000
+printf 'schedules: %s\nclasses: 2\n' $factorial | diff - out
 "$PROGRAM" list readers > out
 { echo 1: edit $(seq -f got%g 60); echo 2: edit $(seq -f got%g 2 60) got1; } > expected
 diff expected out

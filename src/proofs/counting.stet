@@ -86,3 +86,12 @@ proof fn stopped_run_continues(session: Session, beginning: [Step], ending: [Ste
   runs_in_turn(session, session.zeros(), beginning, ending)
   stopped_run_decides(session, beginning + ending)
 }
+
+// If nothing may swap, each legal schedule is a class of its own.
+pub proof fn strict_paths_count_schedules(strict: Session, session: Session) {
+  require strict.is_strict_version_of(session)
+  claim session.has_schedule_count(class_count(strict))
+
+  paths_count_the_classes(strict, [])
+  strict_classes_count_schedules(strict, session, class_count(strict))
+}
