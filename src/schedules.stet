@@ -34,16 +34,11 @@ fn links_of(session: Session) -> Links {
 
   var links = Links()
   for lane, infos in session.lanes {
-    invariant has_links_before(session, links, Step { lane, position: 0 })
-
     for position, info in infos {
-      invariant has_links_before(session, links, Step { lane, position })
-
       for at, sender in info.senders {
         invariant has_links_before(session, links, Step { lane, position })
         invariant every done in info.senders[..at] { has_link(links, done, lane) }
 
-        prove session.senders(Step { lane, position }).has(sender)
         key = (sender.lane, lane)
         links[key] = max(links.get(key) else 0, sender.position)
       }
@@ -73,13 +68,11 @@ fn group_of(links: Links, progress: [Int], lane: Size) -> List<Bool> {
   var is_inside = List.filled(progress.size, false)
   is_inside[lane] = true
   loop {
-    invariant is_inside.size == progress.size and is_inside[lane]
     decreases is_inside.count(inside => not inside)
 
     spec outside = is_inside.count(inside => not inside)
     var has_grown = false
     for (from, to), last in links {
-      invariant is_inside.size == progress.size and is_inside[lane]
       invariant is_inside.count(inside => not inside) <= outside - if has_grown { 1 } else { 0 }
       invariant has_grown or every (a, b), end in links {
         _rest.has((a, b)) or progress[a] > end or is_inside[a] == is_inside[b]
@@ -215,9 +208,6 @@ fn size_left(session: Session, progress: [Int]) -> Nat {
 
   var size = Nat.zero()
   for lane, infos in session.lanes {
-    invariant size.value()
-      == range_list(0, lane).sum(each => max(session.lanes[each].size - progress[each], 0))
-
     size = size.add(Nat.from_u64(u64(infos.size - progress[lane])))
   }
 
@@ -234,7 +224,6 @@ fn interleave(a: Nat, b: Nat) -> Nat {
   (short, long) = if a.compare(b) <= 0 { (a, b) } else { (b, a) }
   var count = Nat.from_u64(1), merged = Nat.zero()
   while merged.compare(short) < 0 {
-    invariant merged.value() <= short.value()
     invariant count.value() == merges(long.value(), merged.value())
     decreases short.value() - merged.value()
 
@@ -296,7 +285,6 @@ fn push_plan(
   stack.push(Task { progress, plan })
   spec each = work(session.lanes.size + 2, steps_left(session, progress) - 1)
   for at, part in plan.parts {
-    invariant stack.size > old stack.size and stack[..old stack.size] == old stack
     invariant stack[old stack.size] == Task { progress, plan }
     invariant every later in old stack.size + 1..stack.size {
       stack[later].plan is none and session.is_in_range(stack[later].progress)

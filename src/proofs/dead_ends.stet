@@ -10,8 +10,6 @@ proof fn some_step_is_awake(session: Session, node: Node, rest: [Step]) {
   claim if fits(session, node, rest) {
     rest.size > 0 and session.is_ready(node.progress, rest[0]) and not node.asleep.has(rest[0])
   }
-
-  prove session.is_ready(node.progress, node.asleep[0])
 }
 
 proof fn independent_step_hides_no_leader(session: Session, rest: [Step], step: Step, other: Step) {
@@ -39,10 +37,6 @@ proof fn awake_step_can_go_first(
 
   claim if sleepers_are_ready(session, node) { sleepers_are_ready(session, next) }
   claim if fits(session, node, rest) { fits(session, next, removed(rest, step)) }
-
-  prove every other in next.asleep { step.lane != other.lane } by {
-    independence_is_mutual(session, step, other)
-  }
 
   if fits(session, node, rest) {
     ready_step_can_go_first(session, node.progress, rest, step)

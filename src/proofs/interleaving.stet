@@ -68,22 +68,14 @@ proof fn ways_are_strict_paths(strict: Session, session: Session, progress: [Int
   decreases (steps_left(session, progress), few)
 
   same_steps_are_ready(strict, session, progress, session.lanes.size)
-  prove moves(strict, node) == ready by { unfold moves(strict, node) }
   if few > 0 {
     step = ready[few - 1]
-    prove ready.has(step)
     after = advanced(progress, step)
     asleep = child(strict, node, step).asleep
     prove asleep.size == 0 by {
-      if asleep.size > 0 {
-        prove asleep.has(asleep[0])
-        prove not strict.are_independent(step, asleep[0]) by {
-          unfold strict.are_independent(step, asleep[0])
-        }
-      }
+      if asleep.size > 0 { prove asleep.has(asleep[0]) }
     }
 
-    prove child(strict, node, step) == Node { progress: after, asleep: [] }
     ways_are_strict_paths(strict, session, progress, few - 1)
     ways_are_strict_paths(
       strict,
@@ -100,7 +92,6 @@ proof fn ways_count_the_schedules(strict: Session, session: Session) {
   claim session.has_schedule_count(ways(session, session.zeros()))
 
   start = session.zeros()
-  prove strict.zeros() == start
   ways_are_strict_paths(strict, session, start, session.ready_below(start, session.lanes.size).size)
   ways_add_up(session, start, session.lanes.size)
   strict_paths_count_schedules(strict, session)
@@ -133,8 +124,9 @@ proof fn merges_grow(a: Int, b: Int) {
   if a > 0 and b > 0 {
     merges_grow(a - 1, b)
     merges_grow(a, b - 1)
+
+    // The two lists go first in proportion to their sizes.
     prove merges(a - 1, b) * b == merges(a, b - 1) * a
-    prove merges(a, b) == merges(a - 1, b) + merges(a, b - 1)
   }
 }
 
@@ -191,6 +183,8 @@ proof fn groups_multiply(session: Session, whole: [Int], a: [Int], b: [Int]) {
 
   nothing_is_left_at_the_end(session, a)
   nothing_is_left_at_the_end(session, b)
+
+  // If one group is finished, the whole is the other.
   if m == 0 {
     prove whole == b
     one_way_at_the_end(session, a, session.lanes.size)
@@ -199,7 +193,6 @@ proof fn groups_multiply(session: Session, whole: [Int], a: [Int], b: [Int]) {
     one_way_at_the_end(session, b, session.lanes.size)
   } else {
     first_step_is_in_a_group(session, whole, a, b, session.lanes.size)
-    prove merges(m, n) == merges(m - 1, n) + merges(m, n - 1)
   }
 }
 
@@ -229,8 +222,6 @@ proof fn first_step_is_in_a_group(session: Session, whole: [Int], a: [Int], b: [
     } else {
       prove ready_in(session, whole, lanes - 1) is none
     }
-  } else {
-    prove not session.is_end(whole)
   }
 }
 
@@ -239,7 +230,9 @@ proof fn groups_are_smaller(session: Session, whole: [Int], a: [Int], b: [Int]) 
   claim steps_left(session, a) < steps_left(session, whole)
   claim steps_left(session, b) < steps_left(session, whole)
 
+  // The groups share out the steps, and neither is empty.
+  prove steps_left(session, whole) == steps_left(session, a) + steps_left(session, b)
+
   nothing_is_left_at_the_end(session, a)
   nothing_is_left_at_the_end(session, b)
-  prove steps_left(session, whole) == steps_left(session, a) + steps_left(session, b)
 }
