@@ -13,6 +13,11 @@ pub spec fn keyword_of(line: Line) -> [u8] { line.text.bytes[..keyword_size(line
 
 pub spec fn rest_of(line: Line) -> [u8] { line.text.bytes[keyword_size(line)..] }
 
+pub spec fn has_known_keyword(line: Line) -> Bool {
+  keyword = keyword_of(line)
+  keyword == "user" or keyword == "arrivals" or keyword == "message" or keyword == "independent"
+}
+
 // The names in one lane. An arrival's lane has no user.
 pub spec data Declared { user: List<u8>?, steps: List<List<u8>> }
 

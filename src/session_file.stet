@@ -2,9 +2,9 @@
 import bitset { BitSet }
 import ./file_meaning {
   Declared, are_across, arrival_lanes, declared_lanes, declared_name, declared_user,
-  has_declared_steps, has_independence, has_messages, has_no_unsent_arrival, is_covered_by,
-  is_message, is_named_in, is_whole_message, keyword_of, message_side, rest_of, says_independent,
-  says_message, user_lane,
+  has_declared_steps, has_independence, has_known_keyword, has_messages, has_no_unsent_arrival,
+  is_covered_by, is_message, is_named_in, is_whole_message, keyword_of, message_side, rest_of,
+  says_independent, says_message, user_lane,
 }
 import ./lines { Line, Mistake }
 import ./session { Session, Step, StepInfo }
@@ -47,6 +47,11 @@ pub fn parse(file: Str) -> Session {
     }
   }
 
+  // A line with a misspelled keyword isn't skipped, which could lose a message.
+  claim if succeeds {
+    every line in written { has_known_keyword(line) }
+  }
+
   claim if succeeds { result.has_schedule() and result.senders_exist() }
   claim never panics
   claim terminates
@@ -72,6 +77,10 @@ pub fn parse(file: Str) -> Session {
 
 fn declare_all(statements: [Line]) -> Draft {
   claim if succeeds { result.declared == declared_lanes(statements) }
+  claim if succeeds {
+    every line in statements { has_known_keyword(line) }
+  }
+
   claim if succeeds {
     result.has_lanes(result.declared) and is_bare(result.session) and result.knows_its_arrivals()
   }
