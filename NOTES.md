@@ -7,6 +7,11 @@
   never swapped, since the result wouldn't be a legal schedule.
 - **What's the class of a log that stops at the failure?** It may fit several. `identify` refuses
   it unless it's given `--partial`, so that a log which was cut short can't pass for a whole one.
+- **Should a session that's too wide be refused?** The spec only says "short", so there's no cap, and
+  one that's too wide runs until memory is gone (README.md has sizes). A cap would give a clear
+  error, but would refuse some sessions that a large machine could finish.
+- **Should a name be allowed to end in `#`?** It is, since `edit#1` is a name. So `user ann: a1# her edit`
+  has three steps and no comment, with no warning. Refusing it would catch that slip, and rule out `C#`.
 
 ## Rules that must always hold
 1. No schedule delivers a message before it is sent.

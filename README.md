@@ -54,10 +54,21 @@ begins as the log does. If there are several, it says how many on standard error
 
 ## Size
 
-Numbers have no limit, and the schedules are counted without being listed. Time and memory still
-grow exponentially with how many steps can be under way at once. When every edit goes to every
-other user, three users with three edits each (554 million classes) take 0.1 s. Four users with two
-edits each (2.4 trillion classes) take about 20 s and 1.4 GB.
+Numbers have no limit, and the schedules are counted without being listed. A session with few
+classes is numbered quickly, even if it's wide: one edit with 100 independent readers takes 0.2 s.
+Otherwise time and memory grow exponentially with how many steps can be under way at once, and
+nothing caps them. When every edit goes to every other user, over connections that deliver in order:
+
+| Users | Edits each | Classes | `count` takes |
+|-|-|-|-|
+| 3 | 3 | 554 million | 0.1 s |
+| 4 | 2 | 2.4 trillion | 7 s and 0.4 GB |
+| 5 | 1 | 2.5 billion | 5 s and 0.3 GB |
+| 6 | 1 | | no answer after 150 s and 5 GB |
+
+`count` also counts the schedules, which can be slow even with few classes, if messages tie many
+users together until the end. Ten users with five edits each, who all report to one last step, are
+too many. `shares --machines 1` then gives the number of classes alone.
 
 ## What's proved, and what's tested
 
@@ -66,11 +77,12 @@ These are proved for every session file and log.
 **Reading.** [src/file_meaning.stet](src/file_meaning.stet) defines what a file's lines say.
 
 - If a session file is accepted, the session has exactly its steps, in their order, and exactly its
-  messages. Every step on an `arrivals` line waits for a message.
+  messages. Every step on an `arrivals` line waits for a message, and no line with a misspelled
+  keyword is skipped.
 - Two steps count as independent exactly when an `independent` line has them, or their users, on
   different sides, and no user's order or message ties them together.
-- A file with no other mistake is refused as a deadlock exactly when it has no legal schedule. The
-  steps that are found do wait for each other in a circle.
+- An accepted session has a legal schedule. The check for a deadlock only refuses one that has none,
+  and the steps that it finds do wait for each other in a circle.
 - If a log is accepted, its steps are its words, with none dropped or moved.
 
 **Counting and numbering.**
@@ -95,7 +107,8 @@ These are proved for every session file and log.
 - Once a log has been read, `identify` accepts it exactly when it's a legal schedule, and prints its
   class.
 - With `--partial`, it accepts it exactly when some legal schedule begins that way. The class that it
-  prints has such a schedule, and its count of the classes that fit is exact.
+  prints has such a schedule. It counts the classes that fit exactly, but the warning that gives
+  that count is only tested.
 
 **Always an answer.** Once its command line has been read, no command panics. Parsing a file, finding
 a deadlock, counting, and working out a representative, a share or a log's class all come to an end.
@@ -110,8 +123,11 @@ The proofs stop here:
 The rest is only tested:
 
 - That a file or a log which follows the format is accepted, and which names are allowed.
+- That a malformed `user`, `arrivals` or `independent` line is refused, such as one with an unknown
+  name.
 - The command line, handing each command the right files, options and count, and the exit codes.
 - The words and line numbers of messages, including the warning that several classes fit a log.
+- That the search for classes keeps no dead ends, which is what makes few classes quick to number.
 - That a representative is its class's first schedule, and that classes are numbered in that order.
 
 The tests draw session files with users' names, several sides and arrivals, shuffled lines and
