@@ -1,17 +1,7 @@
 # Notes
 
 ## Open questions about the spec
-- **Is receiving a message one of a user's own steps?** The session's author chooses. An arrival on
-  a `user` line keeps its place there. One on an `arrivals` line may come at any time after it's sent.
-- **What if two steps are called independent, but one has to come first?** The order wins. They're
-  never swapped, since the result wouldn't be a legal schedule.
-- **What's the class of a log that stops at the failure?** It may fit several. `identify` refuses
-  it unless it's given `--partial`, so that a log which was cut short can't pass for a whole one.
-- **Should a session that's too wide be refused?** The spec only says "short", so there's no cap, and
-  one that's too wide runs until memory is gone (README.md has sizes). A cap would give a clear
-  error, but would refuse some sessions that a large machine could finish.
-- **Should a name be allowed to end in `#`?** It is, since `edit#1` is a name. So `user ann: a1# her edit`
-  has three steps and no comment, with no warning. Refusing it would catch that slip, and rule out `C#`.
+None.
 
 ## Rules that must always hold
 1. No schedule delivers a message before it is sent.
@@ -24,8 +14,21 @@
 8. The counts of schedules, of classes and of the classes that fit a partial log are exact.
 9. A session has every step and message in its file, and only the independence that the file states.
 10. A session is refused as a deadlock exactly when it has no legal schedule.
+11. Every combination is in a class that `cover` prints or in a done run, and each printed class has
+    one that no done run or earlier line has.
+12. Each line of a cover is a class's representative, and its number is the one that `identify`
+    gives it.
+13. The machines' shares of a cover have each of its lines once.
 
 ## Other rules
+- The session's author chooses whether receiving a message is one of a user's own steps. An arrival
+  on a `user` line keeps its place there. One on an `arrivals` line may come at any time after it's sent.
+- If two steps are called independent but one has to come first, the order wins: they're never swapped.
+- `identify` refuses a log that stops early unless it's given `--partial`, so that a log which was
+  cut short can't pass for a whole one.
+- No session is refused for being too wide, and no strength for being too high. One that needs too
+  much runs until memory is gone.
+- A name may end in `#`. So `user ann: a1# her edit` has three steps and no comment, with no warning.
 - A session is refused if it has no steps, if it deadlocks, or if no message arrives at a step on an
   `arrivals` line. A deadlock's message names the steps that wait for each other.
 - Users and steps can't share a name, and a user has one line, which may have no steps.
@@ -40,3 +43,12 @@
   `list` prints nothing for them and exits with 0.
 - `show` prints nothing if any of its numbers doesn't exist.
 - A label such as `7:` at the start of a log is ignored, so a line from `show` or `list` is a log.
+- Outcomes rank by the step that happens first, then by the other. Combinations rank by their
+  outcomes, sorted and compared one by one.
+- For each pick, `cover` goes in rank order through the combinations that no done run or earlier pick
+  has, and keeps each that one legal schedule can have along with all those kept so far. The pick is
+  the lowest-numbered class that has all that were kept. Lines come in the order picked.
+- A machine's share of a cover is a run of its lines, divided as `shares` divides numbers. With more
+  machines than lines, some print nothing and exit with 0.
+- In a `--done` file, a line with only a label is a run that stops early, and is refused. A run may
+  be given twice. A file that isn't UTF-8 is refused as a whole, with no line, as a log is.
