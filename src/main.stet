@@ -6,6 +6,7 @@ import system
 import ./classes { Classes, class_count, class_number, is_class_of, numbered_schedule }
 import ./lines { Mistake }
 import ./log_file
+import ./races
 import ./schedules { count_schedules }
 import ./session { Session, Step }
 import ./session_file
@@ -18,6 +19,7 @@ type Command =
   | shares(session: cli.File, Fleet)  // divide the numbers among test machines
   | list(session: cli.File, Part)  // print every class, or one machine's share
   | identify(session: cli.File, log: cli.FileOrDash, Logged)  // find the class of a logged run
+  | races(session: cli.File)  // print the pairs of steps whose order can vary, and matters
 
 type Numbers = List<Digits> where it.size > 0
 
@@ -233,6 +235,15 @@ fn identify(take session: Session, file: cli.FileOrDash, options: Logged) {
   print(class_line(classes, number))
 }
 
+fn print_races(session: Session) {
+  found = races.find(session)
+  io.with_stdout(
+    add => for race in found {
+      add("{session.info(race.first).name} {session.info(race.second).name}\n")
+    }
+  )
+}
+
 fn run(command: Command) {
   claim never panics except ["deep recursion"]  // The library for big numbers recurses.
 
@@ -242,6 +253,7 @@ fn run(command: Command) {
     :shares(file, fleet) => print_shares(Classes(read_session(file)).count(), fleet.machines)
     :list(file, part) => list(Classes(read_session(file)), part)
     :identify(file, log, options) => identify(read_session(file), log, options)
+    :races(file) => print_races(read_session(file))
   }
 }
 

@@ -164,3 +164,22 @@ test "a bad session exits with 1, and a missing file or a bad command with 2" wi
     expect run_command("--help").stdout.contains("usage")
   })
 }
+
+test "races prints a line for each race, and nothing if there are none" with scenarios {
+  replies = """
+    user bob: gets replies
+    user ann: types saves
+    arrivals: reply-arrives
+    message types -> gets
+    message replies -> reply-arrives
+    independent bob | saves
+    """
+
+  files: List<(Str, [u8])> = [("replies", replies), ("alone", "user ann: a1 a2"), ("empty", "")]
+  scenarios.run(main, autostart: false, files: files, () => {
+    expect run_command("races replies") == printed("saves reply-arrives\n")
+    expect run_command("races alone") == printed("")
+    expect run_command("races empty") == refused("empty: the session has no steps")
+    expect run_command(each("races", "races missing")).exit_code == 2
+  })
+}

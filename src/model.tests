@@ -198,3 +198,19 @@ pub fn World.any_schedule(self, edit rng: random.Rng) -> List<Int> {
 
   schedule
 }
+
+// Returns each two of the steps, with the earlier one first.
+pub fn ordered_pairs(steps: [Int]) -> List<(Int, Int)> {
+  var pairs = List<(Int, Int)>()
+  for at, step in steps {
+    for later in steps[at + 1..] { pairs.push((step, later)) }
+  }
+
+  pairs
+}
+
+pub fn World.races(self) -> List<(Int, Int)> {
+  seen = Set.of(@schedules().flat_map(schedule => ordered_pairs(schedule)))
+  ordered_pairs(@declared())
+    .filter(((a, b)) => not @can_swap(a, b) and seen.has((a, b)) and seen.has((b, a)))
+}
