@@ -214,3 +214,43 @@ pub fn World.races(self) -> List<(Int, Int)> {
   ordered_pairs(@declared())
     .filter(((a, b)) => not @can_swap(a, b) and seen.has((a, b)) and seen.has((b, a)))
 }
+
+pub fn pair_names(pairs: [(Int, Int)]) -> Text { pairs.map(((a, b)) => names([a, b])).join(", ") }
+
+// Picks a strength from 1 to above the number of races, at which the model is still quick enough.
+pub fn World.draw_strength(self, seed: u64) -> Int {
+  races = @races().size
+  choices: List<Int> = if races <= 8 {
+    List.filled_by(races + 1, at => at + 1)
+  } else if races <= 12 {
+    [1, 2, 3, races - 1, races, races + 1]
+  } else {
+    [1, 2]
+  }
+
+  choices[random.new(seed).below(choices.size)]
+}
+
+// Returns every way to choose so many of the items, keeping their order.
+fn choices_of(items: [(Int, Int)], size: Int) -> List<List<(Int, Int)>> {
+  if size == 0 { return [[]] }
+  if items.size < size { return [] }
+  choices_of(items[1..], size - 1).map(rest => [items[0]] + rest) + choices_of(items[1..], size)
+}
+
+// Returns the combinations in rank order. An outcome is two steps, in the order that they happen.
+pub fn World.combinations(self, strength: Int) -> List<List<(Int, Int)>> {
+  (races, declared) = (@races(), @declared())
+  var outcome_sets = Set<List<(Int, Int)>>(), found = Set<List<(Int, Int)>>()
+  for schedule in @schedules() {
+    ranks = ordered_pairs(schedule)
+      .filter(((a, b)) => races.has((a, b)) or races.has((b, a)))
+      .map(((a, b)) => (place(declared, a), place(declared, b)))
+    outcome_sets.add(ranks.sorted())
+  }
+
+  for ranks in outcome_sets { found.extend(choices_of(ranks, min(strength, races.size))) }
+  found.keys().sorted().map(ranks => ranks.map(((a, b)) => (declared[a], declared[b])))
+}
+
+fn place(steps: [Int], step: Int) -> Int { steps.find(step) else panic("it has every step") }

@@ -7,6 +7,19 @@ pub data Outcome { first: Step, second: Step }
 
 pub fn Outcome.reversed(self) -> Outcome { Outcome { first: @second, second: @first } }
 
+// Outcomes rank by the step that happens first, then by the other.
+pub fn Outcome.ranks_before(self, other: Outcome) -> Bool {
+  if @first == other.first {
+    ranks_before(@second, other.second)
+  } else {
+    ranks_before(@first, other.first)
+  }
+}
+
+fn ranks_before(a: Step, b: Step) -> Bool {
+  a.lane < b.lane or (a.lane == b.lane and a.position < b.position)
+}
+
 // Each step has a vector clock: the least progress that there can be once that step has happened.
 pub type Order { clocks: List<List<List<Int>>> }
 
@@ -55,4 +68,24 @@ pub fn Order.add(edit self, outcome: Outcome) {
       for other, count in needed { clock[other] = max(clock[other], count) }
     }
   }
+}
+
+// Adds the outcomes if some schedule that keeps this order has them all, and otherwise adds none.
+pub fn Order.add_if_allowed(edit self, outcomes: [Outcome]) {
+  if not outcomes.all(outcome => @allows(outcome)) { return }
+
+  // Most of a cover's work ends here, without the copy below.
+  open = outcomes.filter(outcome => @allows(outcome.reversed()))
+  if open.size <= 1 {
+    if open.first() is some(outcome) { @add(outcome) }
+    return
+  }
+
+  var trial = copy self
+  for outcome in open {
+    if not trial.allows(outcome) { return }
+    trial.add(outcome)
+  }
+
+  self = trial
 }

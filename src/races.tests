@@ -17,13 +17,11 @@ test listed {
   "user p: a\nuser q: b\nuser r: c\nmessage c -> b\nmessage b -> a" => ""
 }
 
-fn as_text(races: [(Int, Int)]) -> Text { races.map(((a, b)) => model.names([a, b])).join(", ") }
-
 test "the races are the dependent pairs that the model's schedules have in both orders" (
   seed: u64,
 ) {
   world = World(seed)
-  expect listed(world.file()) == as_text(world.races())
+  expect listed(world.file()) == model.pair_names(world.races())
 }
 
 test "in a larger session, they're the dependent pairs in which neither step needs the other" (
@@ -45,5 +43,5 @@ test "in a larger session, they're the dependent pairs in which neither step nee
 
   expected = model.ordered_pairs(world.declared())
     .filter(((a, b)) => not world.can_swap(a, b) and not needs[a].has(b) and not needs[b].has(a))
-  expect listed(world.file()) == as_text(expected)
+  expect listed(world.file()) == model.pair_names(expected)
 }
