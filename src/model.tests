@@ -254,3 +254,29 @@ pub fn World.combinations(self, strength: Int) -> List<List<(Int, Int)>> {
 }
 
 fn place(steps: [Int], step: Int) -> Int { steps.find(step) else panic("it has every step") }
+
+// Follows the rule for picking word by word, and returns each pick's representative.
+pub fn World.cover(self, strength: Int, done: [List<Int>]) -> List<List<Int>> {
+  // The lowest-numbered class of several is the one with the first of all their schedules.
+  declared = @declared()
+  schedules = @schedules().sorted_by(schedule => schedule.map(step => place(declared, step)))
+  var left = @combinations(strength), picks = List<List<Int>>()
+  left.retain(combination => not done.any(run => has_outcomes(run, combination)))
+  while not left.is_empty() {
+    var fitting = copy schedules
+    for combination in left {
+      if fitting.any(schedule => has_outcomes(schedule, combination)) {
+        fitting.retain(schedule => has_outcomes(schedule, combination))
+      }
+    }
+
+    picks.push(fitting[0])
+    left.retain(combination => not has_outcomes(fitting[0], combination))
+  }
+
+  picks
+}
+
+fn has_outcomes(schedule: [Int], outcomes: [(Int, Int)]) -> Bool {
+  outcomes.all(((a, b)) => place(schedule, a) < place(schedule, b))
+}

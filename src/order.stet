@@ -89,3 +89,25 @@ pub fn Order.add_if_allowed(edit self, outcomes: [Outcome]) {
 
   self = trial
 }
+
+// Returns the first schedule that keeps this order, comparing them step by step.
+pub fn Order.first_schedule(self) -> List<Step> {
+  var schedule = List<Step>(), progress = List.filled(@clocks.size, 0)
+  while @first_ready(progress) is some(step) {
+    schedule.push(step)
+    progress[step.lane] += 1
+  }
+
+  schedule
+}
+
+fn Order.first_ready(self, progress: [Int]) -> Step? {
+  for lane, clocks in @clocks {
+    position = progress[lane]
+    clock = clocks.get(position) else continue
+    is_ready = every other in 0..clock.size { other == lane or clock[other] <= progress[other] }
+    if is_ready { return Step { lane, position } }
+  }
+
+  none
+}

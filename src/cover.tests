@@ -1,0 +1,60 @@
+import random
+import ./classes { Classes }
+import ./log_file
+import ./model { World }
+import ./races
+import ./session_file
+
+fn picked(world: World, strength: Int, done: [List<Int>]) -> List<Text> {
+  session = session_file.parse(world.file())
+  runs = done.map(run => copy log_file.parse(session, model.names(run)).steps)
+  picks(session, strength, runs).map(pick => session.names(pick).join(" "))
+}
+
+test "the picks are the model's, after any done runs" (seed: u64) {
+  var rng = random.new(seed)
+  world = World(seed)
+  strength = world.draw_strength(seed)
+  done = List.filled(rng.below(4), List<Int>()).map(_ => world.any_schedule(edit rng))
+  expect picked(world, strength, done) == world.cover(strength, done).map(model.names)
+}
+
+test "a cover leaves nothing to pick, and any beginning of it leaves the rest" (seed: u64) {
+  var rng = random.new(seed)
+  session = session_file.parse(World.draw(edit rng, 8 + rng.below(5)).file())
+  whole = picks(session, 2, [])
+  few = rng.below(whole.size)
+  expect picks(session, 2, whole).is_empty()
+  expect picks(session, 2, whole[..few]) == whole[few..]
+}
+
+// Returns each two outcomes that a schedule has together, by their races and which way they went.
+fn outcome_pairs(session: Session, schedule: [Step]) -> List<(Int, Bool, Int, Bool)> {
+  went_forward = races.find(session).map(race => {
+    schedule.first_where(step => step == race.first or step == race.second) == race.first
+  })
+
+  var pairs = List<(Int, Bool, Int, Bool)>()
+  for j, later in went_forward {
+    for i, earlier in went_forward[..j] { pairs.push((i, earlier, j, later)) }
+  }
+
+  pairs
+}
+
+test "in a larger session, no run has two outcomes that the cover's representatives miss" (
+  seed: u64,
+) {
+  var rng = random.new(seed), covered = Set<(Int, Bool, Int, Bool)>()
+  world = World.draw(edit rng, 8 + rng.below(5))
+  classes = Classes(session_file.parse(world.file()))
+  for pick in picks(classes.session, 2, []) {
+    expect classes.representative(classes.number_of(pick)) == pick
+    covered.extend(outcome_pairs(classes.session, pick))
+  }
+
+  for _ in 0..10 {
+    run = log_file.parse(classes.session, model.names(world.any_schedule(edit rng)))
+    expect outcome_pairs(classes.session, run.steps).all(pair => covered.has(pair))
+  }
+}
