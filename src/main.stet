@@ -4,6 +4,7 @@ import cli
 import io
 import system
 import ./classes { Classes, class_count, class_number, is_class_of, numbered_schedule }
+import ./cover
 import ./lines { Mistake }
 import ./log_file
 import ./races
@@ -20,6 +21,7 @@ type Command =
   | list(session: cli.File, Part)  // print every class, or one machine's share
   | identify(session: cli.File, log: cli.FileOrDash, Logged)  // find the class of a logged run
   | races(session: cli.File)  // print the pairs of steps whose order can vary, and matters
+  | cover(session: cli.File, Covering)  // print a few classes that cover every race
 
 type Numbers = List<Digits> where it.size > 0
 
@@ -42,7 +44,15 @@ data Logged {
   partial: Bool,  // accept a log that stops early, and print one class that fits it
 }
 
+data Covering {
+  strength: Strength = "2",  // how many outcomes of races to try together
+  no_numbers: Bool,          // leave out the numbers, which a wide session may be too slow to get
+}
+
+type Strength = Digits where it.bytes.any(byte => byte != '0'), "must be at least 1"
+
 Command is cli.Cli
+Covering is cli.Cli { strength as "--strength K" }
 
 // What the user gave can't be used. The program prints the message, and exits with 1.
 type Refusal { message: Text }
@@ -244,6 +254,23 @@ fn print_races(session: Session) {
   )
 }
 
+fn print_cover(take session: Session, options: Covering) {
+  // A strength that's too large for an Int is above the number of races, as the largest Int is.
+  strength = options.strength.to_int() else Int.max_value()
+  picks = cover.picks(session, strength, [])
+  if options.no_numbers { print_schedules(session, picks) } else { print_classes(session, picks) }
+}
+
+fn print_schedules(session: Session, schedules: [List<Step>]) {
+  io.with_stdout(add => for steps in schedules { add("{session.names(steps).join(" ")}\n") })
+}
+
+fn print_classes(take session: Session, schedules: [List<Step>]) {
+  classes = Classes(session)
+  numbers = schedules.map(steps => classes.number_of(steps) catch _ { panic("a pick is legal") })
+  io.with_stdout(add => for number in numbers { add(class_line(classes, number)) })
+}
+
 fn run(command: Command) {
   claim never panics except ["deep recursion"]  // The library for big numbers recurses.
 
@@ -254,6 +281,7 @@ fn run(command: Command) {
     :list(file, part) => list(Classes(read_session(file)), part)
     :identify(file, log, options) => identify(read_session(file), log, options)
     :races(file) => print_races(read_session(file))
+    :cover(file, options) => print_cover(read_session(file), options)
   }
 }
 

@@ -11,11 +11,28 @@ const small = """
   independent ann | bob got
   """
 
+const three = "user ann: a\nuser bob: b\nuser cat: c\n"
+
+const pair = """
+  user ann: a1 a2
+  user bob: b1 b2
+  user to-bob: a1@bob a2@bob
+  user to-ann: b1@ann b2@ann
+  message a1 -> a1@bob
+  message a2 -> a2@bob
+  message b1 -> b1@ann
+  message b2 -> b2@ann
+  independent ann to-ann | bob to-bob
+  """
+
 // Runs a test's commands on a machine that starts with these files.
 fn with_tool(scene: fn()) {
   files: List<(Str, [u8])> = [
     ("small", small),
     ("typists", two_typists),
+    ("three", three),
+    ("pair", pair),
+    ("calm", "user ann: a1 a2\nuser bob: b1 b2\nmessage b1 -> a1\nindependent ann | b2\n"),
     ("typo", "user ann: a1\nmessage a1 -> b1\n"),
     ("empty", ""),
     ("failure.log", "# run 12\nb1\na1\ngot  # it diverged here\na2\n"),
@@ -181,5 +198,50 @@ test "races prints a line for each race, and nothing if there are none" with sce
     expect run_command("races alone") == printed("")
     expect run_command("races empty") == refused("empty: the session has no steps")
     expect run_command(each("races", "races missing")).exit_code == 2
+  })
+}
+
+fn printed_lines(all: [Str]) -> CommandResult { printed(all.map(line => "{line}\n").join("")) }
+
+test "cover prints its picks in order, at strength 2 unless it's told another" with scenarios {
+  with_tool(() => {
+    expect run_command(each("cover pair", "cover pair --strength 2")) == printed_lines([
+      "1: a1 a2 b1 b2 a1@bob a2@bob b1@ann b2@ann",
+      "6: a1 a2 a1@bob a2@bob b1 b2 b1@ann b2@ann",
+      "10: a1 b1 a1@bob b2 b1@ann b2@ann a2 a2@bob",
+      "19: b1 b1@ann a1 a2 a1@bob a2@bob b2 b2@ann",
+      "17: b1 b2 b1@ann b2@ann a1 a2 a1@bob a2@bob",
+      "13: a1 a1@bob b1 b2 b1@ann b2@ann a2 a2@bob",
+    ])
+
+    expect run_command("cover three --strength 1") == printed("1: a b c\n6: c b a\n")
+    expect run_command("cover three --strength 1 --no-numbers") == printed("a b c\nc b a\n")
+  })
+}
+
+test "with no races, or no more than the strength, a cover has every class" with scenarios {
+  strength = each("3", "04", "99999999999999999999999")
+  with_tool(() => {
+    expect run_command("cover calm") == printed("1: b1 a1 a2 b2\n")
+    expect run_command("cover three --strength {strength}")
+      == printed("1: a b c\n2: a c b\n5: c a b\n3: b a c\n4: b c a\n6: c b a\n")
+  })
+}
+
+test "cover fails as the other commands do" with scenarios {
+  arguments = each(
+    "cover",
+    "cover missing",
+    "cover three --strength 0",
+    "cover three --strength 00",
+    "cover three --strength -1",
+    "cover three --strength 1.5",
+    "cover three --strength=",
+  )
+
+  with_tool(() => {
+    expect run_command("cover typo") == refused("typo:2: no step or user is named 'b1'")
+    outcome = run_command(arguments)
+    expect outcome.exit_code == 2 and outcome.stdout == ""
   })
 }
