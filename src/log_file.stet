@@ -1,4 +1,5 @@
-// Reads a log: the names of steps, in the order that they happened.
+// Reads a log: the names of steps, in the order that they happened. A file of runs has a whole log
+// on each line.
 import ./lines { Line, Mistake }
 import ./session { Session, Step, Violation }
 
@@ -38,17 +39,37 @@ pub fn parse(session: Session, file: Str) -> StepLog {
   for index, line in written {
     invariant are_named(session, log.steps, logged_words(written[..index]))
 
-    names = (if index == 0 { without_label(line.text) } else { line.text }).words().list()
-    for at, name in names {
-      invariant are_named(session, log.steps, logged_words(written[..index]) + names[..at])
-
-      step = known.get(name) else fail line.mistake("no step is named '{name}'")
-      log.steps.push(step)
-      log.line_numbers.push(line.number)
-    }
+    log.add_words(known, line, if index == 0 { without_label(line.text) } else { line.text })
   }
 
   log
+}
+
+// Returns the run on each line. Fails at the first line that isn't a legal schedule.
+pub fn parse_runs(session: Session, file: Str) -> List<List<Step>> {
+  known = steps_by_name(session)
+  var runs = List<List<Step>>()
+  for line in lines.split(file) {
+    var log = StepLog { steps: [], line_numbers: [] }
+    log.add_words(known, line, without_label(line.text))
+    progress = session.replay(log.steps) catch violation { fail log.explain(session, violation) }
+    if not session.is_finished(progress) {
+      fail line.mistake("the run stops after {log.steps.size} of {session.step_count()} steps")
+    }
+
+    runs.push(log.steps)
+  }
+
+  runs
+}
+
+// Adds the steps that are named in some text from this line.
+fn StepLog.add_words(edit self, known: Map<Text, Step>, line: Line, text: Str) {
+  for name in text.words().list() {
+    step = known.get(name) else fail line.mistake("no step is named '{name}'")
+    @steps.push(step)
+    @line_numbers.push(line.number)
+  }
 }
 
 fn steps_by_name(session: Session) -> Map<Text, Step> {

@@ -46,13 +46,14 @@ data Logged {
 
 data Covering {
   strength: Strength = "2",  // how many outcomes of races to try together
+  done: cli.FileOrDash?,     // runs that were already tested, one on each line
   no_numbers: Bool,          // leave out the numbers, which a wide session may be too slow to get
 }
 
 type Strength = Digits where it.bytes.any(byte => byte != '0'), "must be at least 1"
 
 Command is cli.Cli
-Covering is cli.Cli { strength as "--strength K" }
+Covering is cli.Cli { strength as "--strength K", done as "--done FILE" }
 
 // What the user gave can't be used. The program prints the message, and exits with 1.
 type Refusal { message: Text }
@@ -69,6 +70,10 @@ fn decode(file_name: Str, take bytes: List<u8>) -> Text {
 fn read_session(file: cli.File) -> Session {
   text = decode(file.text(), io.read(file.path()))
   session_file.parse(text) catch mistake { fail refusal(file.text(), mistake) }
+}
+
+fn read_log_text(file: cli.FileOrDash) -> Text {
+  decode(file.text(), io.reader_or_stdin(file.path()).read_all())
 }
 
 fn print(text: Str) {
@@ -235,7 +240,7 @@ fn identify(take session: Session, file: cli.FileOrDash, options: Logged) {
     }
   }
 
-  text = decode(file.text(), io.reader_or_stdin(file.path()).read_all())
+  text = read_log_text(file)
   log = log_file.parse(session, text) catch mistake { fail refusal(file.text(), mistake) }
   classes = Classes(session)
   number = logged_class(classes, log.steps, options) catch violation {
@@ -254,10 +259,17 @@ fn print_races(session: Session) {
   )
 }
 
+fn read_runs(session: Session, done: cli.FileOrDash?) -> List<List<Step>> {
+  file = done else return []
+  text = read_log_text(file)
+  log_file.parse_runs(session, text) catch mistake { fail refusal(file.text(), mistake) }
+}
+
 fn print_cover(take session: Session, options: Covering) {
   // A strength that's too large for an Int is above the number of races, as the largest Int is.
   strength = options.strength.to_int() else Int.max_value()
-  picks = cover.picks(session, strength, [])
+  picks = cover.picks(session, strength, read_runs(session, options.done))
+  if picks.is_empty() { return }  // There's no need to count the classes.
   if options.no_numbers { print_schedules(session, picks) } else { print_classes(session, picks) }
 }
 
