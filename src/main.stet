@@ -21,7 +21,7 @@ type Command =
   | list(session: cli.File, Part)  // print every class, or one machine's share
   | identify(session: cli.File, log: cli.FileOrDash, Logged)  // find the class of a logged run
   | races(session: cli.File)  // print the pairs of steps whose order can vary, and matters
-  | cover(session: cli.File, Covering)  // print a few classes that cover every race
+  | cover(session: cli.File, Covering, Part)  // print a few classes that cover every race
 
 type Numbers = List<Digits> where it.size > 0
 
@@ -265,12 +265,13 @@ fn read_runs(session: Session, done: cli.FileOrDash?) -> List<List<Step>> {
   log_file.parse_runs(session, text) catch mistake { fail refusal(file.text(), mistake) }
 }
 
-fn print_cover(take session: Session, options: Covering) {
+fn print_cover(take session: Session, options: Covering, part: Part) {
   // A strength that's too large for an Int is above the number of races, as the largest Int is.
   strength = options.strength.to_int() else Int.max_value()
   picks = cover.picks(session, strength, read_runs(session, options.done))
-  if picks.is_empty() { return }  // There's no need to count the classes.
-  if options.no_numbers { print_schedules(session, picks) } else { print_classes(session, picks) }
+  share = shares.share_of(picks, part.machine else 1, part.machines else 1)
+  if share.is_empty() { return }  // There's no need to count the classes.
+  if options.no_numbers { print_schedules(session, share) } else { print_classes(session, share) }
 }
 
 fn print_schedules(session: Session, schedules: [List<Step>]) {
@@ -293,7 +294,7 @@ fn run(command: Command) {
     :list(file, part) => list(Classes(read_session(file)), part)
     :identify(file, log, options) => identify(read_session(file), log, options)
     :races(file) => print_races(read_session(file))
-    :cover(file, options) => print_cover(read_session(file), options)
+    :cover(file, options, part) => print_cover(read_session(file), options, part)
   }
 }
 

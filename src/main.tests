@@ -105,6 +105,10 @@ test "a machine that doesn't exist is a bad command line" with scenarios {
     "list small --machines 2",
     "list small --machine 0 --machines 2",
     "list small --machine 3 --machines 2",
+    "cover small --machine 1",
+    "cover small --machines 2",
+    "cover small --machine 0 --machines 2",
+    "cover small --machine 3 --machines 2",
   )
 
   with_tool(() => {
@@ -304,5 +308,27 @@ test "a bad done run is refused even after every combination is covered" with sc
   with_tool(() => {
     expect run_command("cover three --strength 1 --done -", input: "a b c\nc b a\nc a\n")
       == refused("-:3: the run stops after 2 of 3 steps")
+  })
+}
+
+test "the machines' shares of a cover add up to the whole cover" with scenarios {
+  machines = each(1, 4, 6, 8)
+  command = each("cover pair", "cover pair --no-numbers --strength 3")
+  with_tool(() => {
+    var together = ""
+    for machine in 1..=machines {
+      share = run_command("{command} --machine {machine} --machines {machines}")
+      expect share.exit_code == 0
+      together += share.stdout
+    }
+
+    expect run_command(command) == printed(together)
+  })
+}
+
+test "a machine's share is of the lines that the done runs leave" with scenarios {
+  with_tool(() => {
+    command = "cover three --strength 5 --done - --machine 2 --machines 2"
+    expect run_command(command, input: "b a c\n") == printed("5: c a b\n4: b c a\n6: c b a\n")
   })
 }

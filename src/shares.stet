@@ -28,6 +28,16 @@ pub fn share(count: Nat, machine: Machine, machines: Machine) -> Share {
   Share { first: before.add(Nat.from_u64(1)), last: covered(count, machine, machines) }
 }
 
+// Returns a machine's run of the items, which are divided as their numbers would be.
+pub fn share_of<T>(items: [T], machine: Machine, machines: Machine) -> [T] {
+  require machine <= machines
+
+  count = Nat.from_u64(u64(items.size))
+  start = covered(count, machine - 1, machines).to_u64() else panic("it's at most the count")
+  end = covered(count, machine, machines).to_u64() else panic("it's at most the count")
+  items[Int(start)..Int(end)]
+}
+
 // Returns how many numbers the first few machines have between them.
 fn covered(count: Nat, few: Int, machines: Machine) -> Nat {
   require few >= 0

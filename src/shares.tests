@@ -35,3 +35,12 @@ test "the last of the most machines ends at a huge count" {
   count = Nat.from_u64(3).pow(500)
   expect share(count, Int.max_value(), Int.max_value()).last == count
 }
+
+test "a list's items are divided as their numbers are" (count: u8) {
+  machines = each(1, 2, 7, 300)
+  numbers = List.filled_by(count, at => Nat.from_u64(u64(at + 1)))
+  for machine in 1..=machines {
+    expected = share(Nat.from_u64(count), machine, machines)
+    expect share_of(numbers, machine, machines) == numbers.filter(number => expected.has(number))
+  }
+}
