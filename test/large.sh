@@ -57,6 +57,10 @@ printf 'machine 1: 1-1\nmachine 2: 2-3\n' | diff - out
 "$PROGRAM" identify long log --partial | diff - second
 seq -f a%.0f 601 100000 >> log
 "$PROGRAM" identify long log | diff - second
+"$PROGRAM" races long > out
+printf 'a500 b\na70000 b\n' | diff - out
+"$PROGRAM" cover long > out
+"$PROGRAM" list long | diff - out
 
 # Two users race once in each of 18,000 rounds, so the count is 2^18000, which has 5,419 digits.
 awk 'BEGIN {
@@ -71,3 +75,6 @@ count=$("$PROGRAM" count rounds | sed -n 's/^classes: //p')
 "$PROGRAM" show rounds "$count" > last
 grep -q ': b1 a1 sync1 b2 a2 sync2 ' last
 cut -d: -f2 last | "$PROGRAM" identify rounds - | diff - last
+[ "$("$PROGRAM" races rounds | wc -l)" -eq 18000 ]
+"$PROGRAM" cover rounds --strength 1 > out
+"$PROGRAM" show rounds 1 "$count" | diff - out

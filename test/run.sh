@@ -32,8 +32,8 @@ expect_text out usage
 { echo user ann: $(seq -f a%g 30); echo user bob: $(seq -f b%g 30); } > endless
 [ "$("$PROGRAM" list endless | head -n 2 | wc -l)" -eq 2 ]
 if [ -e /dev/full ]; then
-  for command in list count; do
-    expect_exit 2 sh -c '"$PROGRAM" "$0" endless > /dev/full' $command
+  for command in list count races 'cover --no-numbers'; do
+    expect_exit 2 sh -c '"$PROGRAM" $0 endless > /dev/full' "$command"
     expect_text err 'the disk is full'
   done
 fi

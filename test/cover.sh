@@ -1,0 +1,54 @@
+#!/bin/sh
+# Runs the built program, $PROGRAM, on sessions that have too many classes to test or even to count.
+set -eu
+
+# Prints a session in which each of the users makes so many edits, and sends them to all the others
+# over ordered connections.
+everyone_edits() {
+  users=$1 edits=$2 sides=
+  for user in $users; do
+    echo user $user: $(seq -f "$user%g" $edits)
+    side=$user
+    for sender in $users; do
+      [ $sender != $user ] || continue
+      echo user $sender-$user: $(seq -f "$sender%g@$user" $edits)
+      for edit in $(seq $edits); do echo "message $sender$edit -> $sender$edit@$user"; done
+      side="$side $sender-$user"
+    done
+    sides="${sides:+$sides | }$side"
+  done
+  echo "independent $sides"
+}
+
+# 24 of the 554 million classes are enough, and each line is what `identify` prints for it.
+everyone_edits 'a b c' 3 > three
+"$PROGRAM" cover three > lines
+[ "$(wc -l < lines)" -eq 24 ]
+"$PROGRAM" cover three --no-numbers > bare
+while read -r run; do echo "$run" | "$PROGRAM" identify three -; done < bare | diff - lines
+
+everyone_edits 'a b c d e f' 1 > six
+{
+  echo a1 b1 b1@a a1@b c1 c1@a c1@b a1@c b1@c d1 d1@a d1@b d1@c a1@d b1@d c1@d e1 e1@a e1@b e1@c \
+    e1@d a1@e b1@e c1@e d1@e f1 f1@a f1@b f1@c f1@d f1@e a1@f b1@f c1@f d1@f e1@f
+  echo f1 f1@a f1@b f1@c f1@d f1@e e1 e1@a e1@b e1@c e1@d d1 d1@a d1@b d1@c c1 c1@a c1@b b1 b1@a \
+    a1 a1@b b1@c a1@c c1@d b1@d a1@d d1@e c1@e b1@e a1@e e1@f d1@f c1@f b1@f a1@f
+  echo a1 a1@b b1 b1@a a1@c b1@c c1 c1@a c1@b a1@d b1@d c1@d d1 d1@a d1@b d1@c a1@e b1@e c1@e \
+    d1@e e1 e1@a e1@b e1@c e1@d a1@f b1@f c1@f d1@f e1@f f1 f1@a f1@b f1@c f1@d f1@e
+} > expected
+"$PROGRAM" cover six --strength 1 --no-numbers > bare
+diff expected bare
+
+# At each of six users, 12 steps in six lanes make 60 races.
+everyone_edits 'a b c d e f' 2 > six
+timeout 20 "$PROGRAM" races six > races
+[ "$(sort -u races | wc -l)" -eq 360 ]
+timeout 20 "$PROGRAM" cover six --no-numbers > bare
+[ "$(sort -u bare | wc -l)" -eq 76 ]
+for machine in 1 2 3; do
+  "$PROGRAM" cover six --no-numbers --machine $machine --machines 3
+done | diff - bare
+
+# With nothing to print, it doesn't try to number the classes.
+timeout 20 "$PROGRAM" cover six --done bare > lines
+[ ! -s lines ]
