@@ -1,43 +1,172 @@
 // Lists the combinations: so many outcomes of races that one legal schedule has together.
-import ./order { Order, Outcome }
-import ./races
-import ./session { Session }
+import ./order {
+  Order, Outcome, allowed_outcome_can_happen, are_ranked, has_outcome, has_outcomes, is_dependent,
+  meaning_of_needs,
+}
+import ./races { is_every_outcome, is_outcome, races_are_across_lanes }
+import ./session { Schedule, Session }
+
+part proofs/extending
 
 // Its outcomes are in rank order.
 pub type Combination = List<Outcome>
 
+pub spec data Outcomes { all: List<Outcome> }
+
+spec fn can_go_together(session: Session, outcomes: [Outcome]) -> Bool {
+  opaque
+  any schedule: Schedule {
+    session.is_legal(schedule.steps) and has_outcomes(schedule.steps, outcomes)
+  }
+}
+
+pub spec fn is_combination(session: Session, size: Int, outcomes: [Outcome]) -> Bool {
+  outcomes.size == size
+    and are_ranked(outcomes)
+    and (every outcome in outcomes { is_outcome(session, outcome) })
+    and can_go_together(session, outcomes)
+}
+
 // Returns every combination, in rank order. With fewer races than the strength, each has an outcome
 // of every race.
 pub fn all(session: Session, strength: Int) -> List<Combination> {
+  proved require session.has_schedule(), session.senders_exist(), strength >= 0
+  spec wanted = min(strength, races.find(session).size)
+  claim every combination in result { is_combination(session, wanted, combination) }
+  claim every outcomes: Outcomes {
+    if is_combination(session, wanted, outcomes.all) { result.has(outcomes.all) }
+  }
+
+  claim never panics
+  claim terminates
+
   (order, outcomes) = (Order(session), races.outcomes(session))
   size = min(strength, outcomes.count(races.is_forward))
+  prove size == wanted
   var found: List<Combination> = [[]]
   for done in 0..size {
-    var longer = List<Combination>()
-    for start in take found {
-      for next in ways_on(order, outcomes, start, size - done) { longer.push(start + [next]) }
-    }
+    invariant are_beginnings(session, size, done, found)
 
-    found = longer
+    found = extended(proof_only(session), order, outcomes, found, proof_only(done), size - done)
   }
 
   found
 }
 
-// Returns the outcomes that may come next in a combination which lacks so many. It leaves out those
-// with too few races after them, or else a strength near the number of races would try every
-// subset of them.
-fn ways_on(base: Order, outcomes: [Outcome], start: [Outcome], lacking: Int) -> List<Outcome> {
-  var order = copy base
-  order.add_if_allowed(start)
-  var allowed = outcomes.filter(outcome => follows(start, outcome) and order.allows(outcome))
-  var races_after = 0
-  for at, outcome in reverse allowed {
-    if is_last_chance(order, outcome) { races_after += 1 }
-    if races_after >= lacking { return copy allowed[..at + 1] }
+// Each is a smaller combination, and they have the beginning of every whole one.
+spec fn are_beginnings(session: Session, size: Int, done: Int, found: [[Outcome]]) -> Bool {
+  (every start in found { is_combination(session, done, start) }) and every whole: Outcomes {
+    if is_combination(session, size, whole.all) and 0 <= done <= size {
+      found.has(whole.all[..done])
+    }
+  }
+}
+
+fn extended(
+  session: ProofOnly<Session>,
+  order: Order,
+  outcomes: [Outcome],
+  starts: [Combination],
+  done: ProofOnly<Int>,
+  lacking: Int,
+) -> List<Combination> {
+  proved require order.is_for(session),
+    order.admits_all(session),
+    is_every_outcome(session, outcomes)
+  proved require done >= 0, lacking >= 1, are_beginnings(session, done + lacking, done, starts)
+  claim are_beginnings(session, done + lacking, done + 1, result)
+  claim never panics
+  claim terminates
+
+  var longer = List<Combination>()
+  for at, start in starts {
+    invariant every each in longer { is_combination(session, done + 1, each) }
+    invariant every whole: Outcomes {
+      if is_combination(session, done + lacking, whole.all)
+          and starts[..at].has(whole.all[..done]) {
+        longer.has(whole.all[..done + 1])
+      }
+    }
+
+    longer.append(ways_on(session, order, outcomes, start, lacking))
   }
 
-  []
+  longer
+}
+
+// Returns the start with each outcome that may come next, in a combination which lacks so many.
+fn ways_on(
+  session: ProofOnly<Session>,
+  base: Order,
+  outcomes: [Outcome],
+  start: Combination,
+  lacking: Int,
+) -> List<Combination> {
+  proved require base.is_for(session), base.admits_all(session), is_every_outcome(session, outcomes)
+  proved require is_combination(session, start.size, start), lacking >= 1
+  claim every each in result { is_combination(session, start.size + 1, each) }
+  claim every whole: Outcomes {
+    if is_combination(session, start.size + lacking, whole.all)
+        and whole.all[..start.size] == start {
+      result.has(whole.all[..start.size + 1])
+    }
+  }
+
+  claim never panics
+  claim terminates
+
+  var order = copy base
+  prove base.can_have(session, start)
+  order.add_if_allowed(session, start)
+  prove admits_just(session, order, start)
+  allowed = outcomes.filter(outcome => follows(start, outcome) and order.allows(outcome))
+  prove are_allowed(session, order, start, allowed)
+  end = hopeful_count(session, order, allowed, lacking)
+  longer = allowed[..end].map(next => start + [next])
+  prove every at in 0..end { is_combination(session, start.size + 1, longer[at]) } by {
+    allowed_outcome_extends(session, order, start, allowed[at])
+  }
+
+  prove every whole: Outcomes {
+    if is_combination(session, start.size + lacking, whole.all)
+        and whole.all[..start.size] == start {
+      longer.has(whole.all[..start.size + 1])
+    }
+  } by {
+    next_is_hopeful(session, order, start, allowed, end, whole.all)
+    if allowed[..end].find(whole.all[start.size]) is some(at) {
+      prove longer[at] == whole.all[..start.size + 1]
+    }
+  }
+
+  longer
+}
+
+// Returns how many of the allowed outcomes have enough races from there on. Without this cut, a
+// strength near the number of races would try every subset of them.
+fn hopeful_count(
+  session: ProofOnly<Session>,
+  order: Order,
+  allowed: [Outcome],
+  lacking: Int,
+) -> Size {
+  proved require order.is_for(session),
+    lacking >= 1,
+    every outcome in allowed { is_dependent(session, outcome) }
+  claim result <= allowed.size
+  claim allowed[result..].count(outcome => last_chance(order, outcome) == outcome) < lacking
+  claim never panics
+  claim terminates
+
+  var races_after = 0
+  for at, outcome in reverse allowed {
+    invariant races_after == allowed[at..].count(each => last_chance(order, each) == each) < lacking
+
+    if is_last_chance(order, outcome) { races_after += 1 }
+    if races_after >= lacking { return at + 1 }
+  }
+
+  0
 }
 
 fn follows(start: [Outcome], outcome: Outcome) -> Bool {

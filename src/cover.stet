@@ -10,6 +10,8 @@ import ./session { Session, Step }
 // Returns the representatives of the classes, in the order picked. The done runs are legal
 // schedules that count as earlier picks.
 pub fn picks(session: Session, strength: Int, done: [List<Step>]) -> List<List<Step>> {
+  proved require session.has_schedule(), session.senders_exist(), strength >= 0
+
   var left = combinations.all(session, strength)
   for run in done { cross_off(edit left, session, run) }
 
@@ -17,8 +19,8 @@ pub fn picks(session: Session, strength: Int, done: [List<Step>]) -> List<List<S
   var picked = List<List<Step>>()
   while not left.is_empty() {
     var kept = copy base
-    for combination in left { kept.add_if_allowed(combination) }
-    pick = kept.first_schedule()
+    for combination in left { kept.add_if_allowed(proof_only(session), combination) }
+    pick = kept.first_schedule(proof_only(session))
     cross_off(edit left, session, pick)
     picked.push(pick)
   }

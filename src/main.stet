@@ -251,6 +251,8 @@ fn identify(take session: Session, file: cli.FileOrDash, options: Logged) {
 }
 
 fn print_races(session: Session) {
+  proved require session.has_schedule(), session.senders_exist()
+
   found = races.find(session)
   io.with_stdout(
     add => for race in found {
@@ -266,6 +268,8 @@ fn read_runs(session: Session, done: cli.FileOrDash?) -> List<List<Step>> {
 }
 
 fn print_cover(take session: Session, options: Covering, part: Part) {
+  proved require session.has_schedule(), session.senders_exist()
+
   // A strength that's too large for an Int is above the number of races, as the largest Int is.
   strength = options.strength.to_int() else Int.max_value()
   picks = cover.picks(session, strength, read_runs(session, options.done))

@@ -122,6 +122,14 @@ pub spec fn Session.are_connected(self, from: [Step], to: [Step]) -> Bool {
   any swaps: Swaps { @after_swaps(from, swaps.positions) == to }
 }
 
+// No swaps could bring a step forward to where one that ranks later is.
+pub spec fn Session.is_first_of_class(self, steps: [Step]) -> Bool {
+  if steps.size == 0 { return true }
+  (every step: Step {
+    if @leads(steps, step) { steps[0].lane <= step.lane }
+  }) and @is_first_of_class(steps[1..])
+}
+
 pub spec fn Session.continues(self, beginning: [Step], schedule: [Step]) -> Bool {
   beginning.is_prefix_of(schedule) and @is_legal(schedule)
 }

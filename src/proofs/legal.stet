@@ -72,7 +72,7 @@ spec fn Session.sends_first(self, progress: [Int], rest: [Step]) -> Bool {
   }
 }
 
-proof fn completing_is_legal(session: Session, progress: [Int], rest: [Step]) {
+pub proof fn completing_is_legal(session: Session, progress: [Int], rest: [Step]) {
   require session.is_in_range(progress), session.completes(progress, rest)
   claim session.is_what_remains(progress, rest)
   claim keeps_lanes_in_order(rest)
