@@ -3,37 +3,186 @@
 // It never counts or numbers the classes, so it works on sessions that are too wide for that. All
 // of a class's schedules have the same outcomes, and classes are numbered by their first schedules.
 // So the first schedule that has some outcomes stands for the lowest-numbered class that has them.
-import ./combinations { Combination }
-import ./order { Order }
-import ./session { Session, Step }
+import ./combinations { Combination, Outcomes, is_combination }
+import ./order { Order, Outcome, has_outcomes, is_dependent, place }
+import ./races
+import ./session { Schedule, Session, Step }
 
-// Returns the representatives of the classes, in the order picked. The done runs are legal
-// schedules that count as earlier picks.
+spec fn is_covered(runs: [[Step]], outcomes: [Outcome]) -> Bool {
+  any run in runs { has_outcomes(run, outcomes) }
+}
+
+// The pick has a combination that none of the earlier runs has.
+spec fn is_needed(session: Session, size: Int, earlier: [[Step]], pick: [Step]) -> Bool {
+  opaque
+  any new: Outcomes {
+    is_combination(session, size, new.all)
+      and has_outcomes(pick, new.all)
+      and not is_covered(earlier, new.all)
+  }
+}
+
+// Every combination of this size is in a done run or a pick, and each pick adds one.
+pub spec fn is_cover(session: Session, size: Int, done: [[Step]], picked: [[Step]]) -> Bool {
+  (every outcomes: Outcomes {
+    if is_combination(session, size, outcomes.all) { is_covered(done + picked, outcomes.all) }
+  }) and every at, pick in picked { is_needed(session, size, done + picked[..at], pick) }
+}
+
+// The list has just the combinations that none of the runs has.
+spec fn is_left(session: Session, size: Int, runs: [[Step]], left: [[Outcome]]) -> Bool {
+  (every each in left {
+    is_combination(session, size, each) and not is_covered(runs, each)
+  })
+    and every outcomes: Outcomes {
+      if is_combination(session, size, outcomes.all) {
+        is_covered(runs, outcomes.all) or left.has(outcomes.all)
+      }
+    }
+}
+
+// Returns the representatives of the classes, in the order picked. The done runs count as earlier
+// picks.
 pub fn picks(session: Session, strength: Int, done: [List<Step>]) -> List<List<Step>> {
   proved require session.has_schedule(), session.senders_exist(), strength >= 0
+  proved require every run in done { session.is_legal(run) }
+  spec size = min(strength, races.find(session).size)
+  claim is_cover(session, size, done, result)
+  claim every pick in result { session.is_legal(pick) and session.is_first_of_class(pick) }
+  claim never panics
+  claim terminates
 
   var left = combinations.all(session, strength)
-  for run in done { cross_off(edit left, session, run) }
+  for at, run in done {
+    invariant is_left(session, size, done[..at], left)
+
+    spec before = left
+    cross_off(edit left, session, run)
+    proof crossing_off_leaves_the_rest(session, size, done[..at], run, before, left)
+    prove done[..at + 1] == done[..at] + [run]
+  }
 
   base = Order(session)
   var picked = List<List<Step>>()
   while not left.is_empty() {
-    var kept = copy base
-    for combination in left { kept.add_if_allowed(proof_only(session), combination) }
-    pick = kept.first_schedule(proof_only(session))
+    invariant is_left(session, size, done + picked, left)
+    invariant every at, each in picked { is_needed(session, size, done + picked[..at], each) }
+    invariant every each in picked { session.is_legal(each) and session.is_first_of_class(each) }
+    decreases left.size
+
+    pick = next_pick(proof_only(session), base, left)
+    proof pick_is_needed(session, size, done + picked, pick, Outcomes { all: left[0] })
+    spec before = left
     cross_off(edit left, session, pick)
+    proof crossing_off_leaves_the_rest(session, size, done + picked, pick, before, left)
+    prove done + (picked + [pick]) == (done + picked) + [pick]
     picked.push(pick)
   }
 
   picked
 }
 
+// Keeps each combination that can go with those kept so far, and returns the first schedule that
+// has them all.
+fn next_pick(session: ProofOnly<Session>, base: Order, left: [Combination]) -> List<Step> {
+  proved require base.is_for(session), base.admits_all(session), left.size > 0
+  proved require every each in left { is_combination(session, each.size, each) }
+  claim session.is_legal(result) and session.is_first_of_class(result)
+  claim has_outcomes(result, left[0])
+  claim never panics
+  claim terminates
+
+  prove base.can_have(session, left[0])
+  var kept = copy base
+  for at, combination in left {
+    invariant kept.is_for(session)
+    invariant if at == 0 { kept == base } else { kept.implies(session, left[0]) }
+
+    kept.add_if_allowed(session, combination)
+  }
+
+  pick = kept.first_schedule(session)
+  prove kept.admits(session, Schedule { steps: pick }.steps)
+  pick
+}
+
 // Removes the combinations that a legal schedule has.
 fn cross_off(edit left: List<Combination>, session: Session, schedule: [Step]) {
-  var places = session.lanes.map(lane => List.filled(lane.size, 0))
-  for at, step in schedule { places[step.lane][step.position] = at }
-  left.retain(combination => combination.any(outcome => {
+  proved require session.is_legal(schedule)
+  proved require every each in left {
+    every outcome in each { is_dependent(session, outcome) }
+  }
+
+  claim left == (old left).filter(each => not has_outcomes(schedule, each))
+  claim never panics
+  claim terminates
+
+  places = places_in(session, schedule)
+  left.retain(combination => not is_in(session, schedule, places, combination))
+}
+
+fn is_in(session: Session, schedule: [Step], places: [List<Int>], outcomes: [Outcome]) -> Bool {
+  proved require session.is_legal(schedule), are_places(session, schedule, places)
+  proved require every outcome in outcomes { is_dependent(session, outcome) }
+  claim result == has_outcomes(schedule, outcomes)
+  claim never panics
+
+  outcomes.all(outcome => {
     (first, second) = (outcome.first, outcome.second)
-    places[first.lane][first.position] >= places[second.lane][second.position]
-  }))
+    places[first.lane][first.position] < places[second.lane][second.position]
+  })
+}
+
+// Returns where each step is in the schedule, by its lane and position.
+fn places_in(session: Session, schedule: [Step]) -> List<List<Int>> {
+  proved require session.is_legal(schedule)
+  claim are_places(session, schedule, result)
+  claim never panics
+  claim terminates
+
+  var places = session.lanes.map(lane => List.filled(lane.size, 0))
+  for at, step in schedule {
+    invariant are_places(session, schedule[..at], places)
+
+    prove session.has_step(step) and not schedule[..at].has(step)
+    places[step.lane][step.position] = at
+  }
+
+  places
+}
+
+spec fn are_places(session: Session, steps: [Step], places: [[Int]]) -> Bool {
+  places.size == session.lanes.size
+    and (every lane in 0..places.size { places[lane].size == session.lanes[lane].size })
+    and every step: Step {
+      if session.has_step(step) and steps.has(step) {
+        places[step.lane][step.position] == place(steps, step)
+      }
+    }
+}
+
+proof fn pick_is_needed(
+  session: Session,
+  size: Int,
+  earlier: [[Step]],
+  pick: [Step],
+  new: Outcomes,
+) {
+  require is_combination(session, size, new.all),
+    has_outcomes(pick, new.all),
+    not is_covered(earlier, new.all)
+  claim is_needed(session, size, earlier, pick)
+}
+
+proof fn crossing_off_leaves_the_rest(
+  session: Session,
+  size: Int,
+  runs: [[Step]],
+  run: [Step],
+  before: [[Outcome]],
+  left: [[Outcome]],
+) {
+  require is_left(session, size, runs, before),
+    left == before.filter(each => not has_outcomes(run, each))
+  claim is_left(session, size, runs + [run], left)
 }

@@ -39,7 +39,12 @@ pub fn parse(session: Session, file: Str) -> StepLog {
   for index, line in written {
     invariant are_named(session, log.steps, logged_words(written[..index]))
 
-    log.add_words(known, line, if index == 0 { without_label(line.text) } else { line.text })
+    log.add_words(
+      proof_only(session),
+      known,
+      line,
+      if index == 0 { without_label(line.text) } else { line.text },
+    )
   }
 
   log
@@ -47,11 +52,30 @@ pub fn parse(session: Session, file: Str) -> StepLog {
 
 // Returns the run on each line. Fails at the first line that isn't a legal schedule.
 pub fn parse_runs(session: Session, file: Str) -> List<List<Step>> {
+  proved require session.senders_exist()
+
+  // Each line's run is its words, with none dropped or moved.
+  spec written = lines.split(file)
+  claim if succeeds {
+    result.size == written.size and every at, run in result {
+      session.is_legal(run)
+        and are_named(session, run, unlabeled(written[at].text.bytes).word_list())
+    }
+  }
+
+  claim never panics
+  claim terminates
+
   known = steps_by_name(session)
   var runs = List<List<Step>>()
-  for line in lines.split(file) {
+  for index, line in lines.split(file) {
+    invariant runs.size == index and every at, run in runs {
+      session.is_legal(run)
+        and are_named(session, run, unlabeled(written[at].text.bytes).word_list())
+    }
+
     var log = StepLog { steps: [], line_numbers: [] }
-    log.add_words(known, line, without_label(line.text))
+    log.add_words(proof_only(session), known, line, without_label(line.text))
     progress = session.replay(log.steps) catch violation { fail log.explain(session, violation) }
     if not session.is_finished(progress) {
       fail line.mistake("the run stops after {log.steps.size} of {session.step_count()} steps")
@@ -64,8 +88,24 @@ pub fn parse_runs(session: Session, file: Str) -> List<List<Step>> {
 }
 
 // Adds the steps that are named in some text from this line.
-fn StepLog.add_words(edit self, known: Map<Text, Step>, line: Line, text: Str) {
-  for name in text.words().list() {
+fn StepLog.add_words(
+  edit self,
+  session: ProofOnly<Session>,
+  known: Map<Text, Step>,
+  line: Line,
+  text: Str,
+) {
+  proved require every name, step in known { session.name_of(step) == name.bytes }
+  claim if succeeds {
+    (old @steps).is_prefix_of(@steps)
+      and are_named(session, @steps[old @steps.size..], text.bytes.word_list())
+  }
+
+  names = text.words().list()
+  for at, name in names {
+    invariant (old @steps).is_prefix_of(@steps)
+      and are_named(session, @steps[old @steps.size..], names[..at])
+
     step = known.get(name) else fail line.mistake("no step is named '{name}'")
     @steps.push(step)
     @line_numbers.push(line.number)

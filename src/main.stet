@@ -262,6 +262,11 @@ fn print_races(session: Session) {
 }
 
 fn read_runs(session: Session, done: cli.FileOrDash?) -> List<List<Step>> {
+  proved require session.senders_exist()
+  claim if succeeds {
+    every run in result { session.is_legal(run) }
+  }
+
   file = done else return []
   text = read_log_text(file)
   log_file.parse_runs(session, text) catch mistake { fail refusal(file.text(), mistake) }

@@ -75,6 +75,12 @@ pub spec fn Order.narrows(self, session: Session, earlier: Order, outcomes: [Out
   }
 }
 
+pub spec fn Order.implies(self, session: Session, outcomes: [Outcome]) -> Bool {
+  every schedule: Schedule {
+    if @admits(session, schedule.steps) { has_outcomes(schedule.steps, outcomes) }
+  }
+}
+
 pub spec fn Order.can_have(self, session: Session, outcomes: [Outcome]) -> Bool {
   any schedule: Schedule {
     @admits(session, schedule.steps) and has_outcomes(schedule.steps, outcomes)
