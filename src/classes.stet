@@ -68,6 +68,20 @@ pub proof fn same_number_means_connected(session: Session, a: [Step], b: [Step])
   if rank(session, root, a) == rank(session, root, b) { equal_ranks_connect(session, root, a, b) }
 }
 
+pub spec fn is_representative(session: Session, schedule: [Step]) -> Bool {
+  session.is_legal(schedule)
+    and numbered_schedule(session, class_number(session, schedule)) == schedule
+}
+
+// So a representative can be found without counting or numbering any class.
+pub proof fn first_of_class_represents_it(session: Session, schedule: [Step]) {
+  require session.is_legal(schedule), session.is_first_of_class(schedule)
+  claim is_representative(session, schedule)
+
+  legal_means_completes(session, schedule)
+  first_of_class_is_a_path(session, search.root(session), schedule)
+}
+
 // A state whose count is being added up. `total` covers the branches before `next`.
 type Frame { state: State, branches: List<Branch>, next: Size, total: Nat }
 

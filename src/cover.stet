@@ -3,6 +3,7 @@
 // It never counts or numbers the classes, so it works on sessions that are too wide for that. All
 // of a class's schedules have the same outcomes, and classes are numbered by their first schedules.
 // So the first schedule that has some outcomes stands for the lowest-numbered class that has them.
+import ./classes { first_of_class_represents_it, is_representative }
 import ./combinations { Combination, Outcomes, is_combination }
 import ./order { Order, Outcome, has_outcomes, is_dependent, place }
 import ./races
@@ -48,7 +49,7 @@ pub fn picks(session: Session, strength: Int, done: [List<Step>]) -> List<List<S
   proved require every run in done { session.is_legal(run) }
   spec size = min(strength, races.find(session).size)
   claim is_cover(session, size, done, result)
-  claim every pick in result { session.is_legal(pick) and session.is_first_of_class(pick) }
+  claim every pick in result { is_representative(session, pick) }
   claim never panics
   claim terminates
 
@@ -67,7 +68,7 @@ pub fn picks(session: Session, strength: Int, done: [List<Step>]) -> List<List<S
   while not left.is_empty() {
     invariant is_left(session, size, done + picked, left)
     invariant every at, each in picked { is_needed(session, size, done + picked[..at], each) }
-    invariant every each in picked { session.is_legal(each) and session.is_first_of_class(each) }
+    invariant every each in picked { is_representative(session, each) }
     decreases left.size
 
     pick = next_pick(proof_only(session), base, left)
@@ -87,7 +88,7 @@ pub fn picks(session: Session, strength: Int, done: [List<Step>]) -> List<List<S
 fn next_pick(session: ProofOnly<Session>, base: Order, left: [Combination]) -> List<Step> {
   proved require base.is_for(session), base.admits_all(session), left.size > 0
   proved require every each in left { is_combination(session, each.size, each) }
-  claim session.is_legal(result) and session.is_first_of_class(result)
+  claim is_representative(session, result)
   claim has_outcomes(result, left[0])
   claim never panics
   claim terminates
@@ -103,6 +104,7 @@ fn next_pick(session: ProofOnly<Session>, base: Order, left: [Combination]) -> L
 
   pick = kept.first_schedule(session)
   prove kept.admits(session, Schedule { steps: pick }.steps)
+  proof first_of_class_represents_it(session, pick)
   pick
 }
 

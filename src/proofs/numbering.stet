@@ -208,3 +208,27 @@ proof fn unrank_is_undone_by_rank(session: Session, node: Node, wanted: Int) {
     branch_fits_its_node(session, node, at, tail)
   }
 }
+
+proof fn first_of_class_is_a_path(session: Session, node: Node, rest: [Step]) {
+  require fits(session, node, rest), session.is_first_of_class(rest)
+  claim unrank(session, node, rank(session, node, rest)) == rest
+  decreases rest.size
+
+  if rest.size > 0 {
+    rest_fits_a_branch(session, node, rest)
+    at = first_leader(session, node, rest)
+    step = moves(session, node)[at]
+
+    // The first step leads the rest, and no step in a lower lane does.
+    prove session.leads(rest, rest[0]) and moves(session, node).has(rest[0])
+    prove step == rest[0]
+    below = child(session, node, step)
+    first_of_class_is_a_path(session, below, rest[1..])
+    rank_is_in_range(session, below, rest[1..])
+    wanted = rank(session, node, rest)
+    prove paths_before(session, node, at) <= wanted < paths_before(session, node, at + 1)
+    holding = branch_holding(session, node, wanted)
+    if holding < at { paths_add_up(session, node, holding, at) }
+    prove holding == at
+  }
+}
