@@ -43,6 +43,8 @@ spec fn is_closed(session: Session, counts: Map<State, Nat>) -> Bool {
 pub spec fn class_count(session: Session) -> Int { paths(session, search.root(session)) }
 
 pub spec fn class_number(session: Session, schedule: [Step]) -> Int {
+  claim result >= 1
+
   rank(session, search.root(session), schedule) + 1
 }
 

@@ -20,21 +20,37 @@ spec fn can_go_together(session: Session, outcomes: [Outcome]) -> Bool {
   }
 }
 
-pub spec fn is_combination(session: Session, size: Int, outcomes: [Outcome]) -> Bool {
+// So many different outcomes of races, which one legal schedule has together.
+pub spec fn is_group(session: Session, size: Int, outcomes: [Outcome]) -> Bool {
   outcomes.size == size
     and are_ranked(outcomes)
     and (every outcome in outcomes { is_outcome(session, outcome) })
     and can_go_together(session, outcomes)
 }
 
+spec fn settles_every_race(session: Session, outcomes: [Outcome]) -> Bool {
+  every race: Outcome {
+    if is_outcome(session, race) { outcomes.has(race) or outcomes.has(race.reversed()) }
+  }
+}
+
+pub spec fn is_combination(session: Session, strength: Int, outcomes: [Outcome]) -> Bool {
+  opaque
+
+  claim if result { is_group(session, outcomes.size, outcomes) }
+
+  is_group(session, outcomes.size, outcomes)
+    and (outcomes.size == strength
+      or (outcomes.size < strength and settles_every_race(session, outcomes)))
+}
+
 // Returns every combination, in rank order. With fewer races than the strength, each has an outcome
 // of every race.
 pub fn all(session: Session, strength: Int) -> List<Combination> {
   proved require session.has_schedule(), session.senders_exist(), strength >= 0
-  spec wanted = min(strength, races.find(session).size)
-  claim every combination in result { is_combination(session, wanted, combination) }
+  claim every combination in result { is_combination(session, strength, combination) }
   claim every outcomes: Outcomes {
-    if is_combination(session, wanted, outcomes.all) { result.has(outcomes.all) }
+    if is_combination(session, strength, outcomes.all) { result.has(outcomes.all) }
   }
 
   claim never panics
@@ -42,7 +58,6 @@ pub fn all(session: Session, strength: Int) -> List<Combination> {
 
   (order, outcomes) = (Order(session), races.outcomes(session))
   size = min(strength, outcomes.count(races.is_forward))
-  prove size == wanted
   var found: List<Combination> = [[]]
   for done in 0..size {
     invariant are_beginnings(session, size, done, found)
@@ -50,15 +65,23 @@ pub fn all(session: Session, strength: Int) -> List<Combination> {
     found = extended(proof_only(session), order, outcomes, found, proof_only(done), size - done)
   }
 
+  prove every group: Outcomes {
+    is_combination(session, strength, group.all) == is_group(session, size, group.all)
+  } by {
+    combination_has_the_size(session, outcomes, strength, group.all)
+  }
+
+  prove every each in found { is_combination(session, strength, each) } by {
+    combination_has_the_size(session, outcomes, strength, each)
+  }
+
   found
 }
 
-// Each is a smaller combination, and they have the beginning of every whole one.
+// Each is a smaller group, and they have the beginning of every whole one.
 spec fn are_beginnings(session: Session, size: Int, done: Int, found: [[Outcome]]) -> Bool {
-  (every start in found { is_combination(session, done, start) }) and every whole: Outcomes {
-    if is_combination(session, size, whole.all) and 0 <= done <= size {
-      found.has(whole.all[..done])
-    }
+  (every start in found { is_group(session, done, start) }) and every whole: Outcomes {
+    if is_group(session, size, whole.all) and 0 <= done <= size { found.has(whole.all[..done]) }
   }
 }
 
@@ -80,10 +103,9 @@ fn extended(
 
   var longer = List<Combination>()
   for at, start in starts {
-    invariant every each in longer { is_combination(session, done + 1, each) }
+    invariant every each in longer { is_group(session, done + 1, each) }
     invariant every whole: Outcomes {
-      if is_combination(session, done + lacking, whole.all)
-          and starts[..at].has(whole.all[..done]) {
+      if is_group(session, done + lacking, whole.all) and starts[..at].has(whole.all[..done]) {
         longer.has(whole.all[..done + 1])
       }
     }
@@ -103,11 +125,10 @@ fn ways_on(
   lacking: Int,
 ) -> List<Combination> {
   proved require base.is_for(session), base.admits_all(session), is_every_outcome(session, outcomes)
-  proved require is_combination(session, start.size, start), lacking >= 1
-  claim every each in result { is_combination(session, start.size + 1, each) }
+  proved require is_group(session, start.size, start), lacking >= 1
+  claim every each in result { is_group(session, start.size + 1, each) }
   claim every whole: Outcomes {
-    if is_combination(session, start.size + lacking, whole.all)
-        and whole.all[..start.size] == start {
+    if is_group(session, start.size + lacking, whole.all) and whole.all[..start.size] == start {
       result.has(whole.all[..start.size + 1])
     }
   }
@@ -123,13 +144,12 @@ fn ways_on(
   prove are_allowed(session, order, start, allowed)
   end = hopeful_count(session, order, allowed, lacking)
   longer = allowed[..end].map(next => start + [next])
-  prove every at in 0..end { is_combination(session, start.size + 1, longer[at]) } by {
+  prove every at in 0..end { is_group(session, start.size + 1, longer[at]) } by {
     allowed_outcome_extends(session, order, start, allowed[at])
   }
 
   prove every whole: Outcomes {
-    if is_combination(session, start.size + lacking, whole.all)
-        and whole.all[..start.size] == start {
+    if is_group(session, start.size + lacking, whole.all) and whole.all[..start.size] == start {
       longer.has(whole.all[..start.size + 1])
     }
   } by {

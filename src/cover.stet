@@ -4,9 +4,8 @@
 // of a class's schedules have the same outcomes, and classes are numbered by their first schedules.
 // So the first schedule that has some outcomes stands for the lowest-numbered class that has them.
 import ./classes { first_of_class_represents_it, is_representative }
-import ./combinations { Combination, Outcomes, is_combination }
+import ./combinations { Combination, Outcomes, is_combination, is_group }
 import ./order { Order, Outcome, has_outcomes, is_dependent, place }
-import ./races
 import ./session { Schedule, Session, Step }
 
 spec fn is_covered(runs: [[Step]], outcomes: [Outcome]) -> Bool {
@@ -14,29 +13,29 @@ spec fn is_covered(runs: [[Step]], outcomes: [Outcome]) -> Bool {
 }
 
 // The pick has a combination that none of the earlier runs has.
-spec fn is_needed(session: Session, size: Int, earlier: [[Step]], pick: [Step]) -> Bool {
+spec fn is_needed(session: Session, strength: Int, earlier: [[Step]], pick: [Step]) -> Bool {
   opaque
   any new: Outcomes {
-    is_combination(session, size, new.all)
+    is_combination(session, strength, new.all)
       and has_outcomes(pick, new.all)
       and not is_covered(earlier, new.all)
   }
 }
 
-// Every combination of this size is in a done run or a pick, and each pick adds one.
-pub spec fn is_cover(session: Session, size: Int, done: [[Step]], picked: [[Step]]) -> Bool {
+// Every combination is in a done run or a pick, and each pick adds one.
+pub spec fn is_cover(session: Session, strength: Int, done: [[Step]], picked: [[Step]]) -> Bool {
   (every outcomes: Outcomes {
-    if is_combination(session, size, outcomes.all) { is_covered(done + picked, outcomes.all) }
-  }) and every at, pick in picked { is_needed(session, size, done + picked[..at], pick) }
+    if is_combination(session, strength, outcomes.all) { is_covered(done + picked, outcomes.all) }
+  }) and every at, pick in picked { is_needed(session, strength, done + picked[..at], pick) }
 }
 
 // The list has just the combinations that none of the runs has.
-spec fn is_left(session: Session, size: Int, runs: [[Step]], left: [[Outcome]]) -> Bool {
+spec fn is_left(session: Session, strength: Int, runs: [[Step]], left: [[Outcome]]) -> Bool {
   (every each in left {
-    is_combination(session, size, each) and not is_covered(runs, each)
+    is_combination(session, strength, each) and not is_covered(runs, each)
   })
     and every outcomes: Outcomes {
-      if is_combination(session, size, outcomes.all) {
+      if is_combination(session, strength, outcomes.all) {
         is_covered(runs, outcomes.all) or left.has(outcomes.all)
       }
     }
@@ -47,35 +46,34 @@ spec fn is_left(session: Session, size: Int, runs: [[Step]], left: [[Outcome]]) 
 pub fn picks(session: Session, strength: Int, done: [List<Step>]) -> List<List<Step>> {
   proved require session.has_schedule(), session.senders_exist(), strength >= 0
   proved require every run in done { session.is_legal(run) }
-  spec size = min(strength, races.find(session).size)
-  claim is_cover(session, size, done, result)
+  claim is_cover(session, strength, done, result)
   claim every pick in result { is_representative(session, pick) }
   claim never panics
   claim terminates
 
   var left = combinations.all(session, strength)
   for at, run in done {
-    invariant is_left(session, size, done[..at], left)
+    invariant is_left(session, strength, done[..at], left)
 
     spec before = left
     cross_off(edit left, session, run)
-    proof crossing_off_leaves_the_rest(session, size, done[..at], run, before, left)
+    proof crossing_off_leaves_the_rest(session, strength, done[..at], run, before, left)
     prove done[..at + 1] == done[..at] + [run]
   }
 
   base = Order(session)
   var picked = List<List<Step>>()
   while not left.is_empty() {
-    invariant is_left(session, size, done + picked, left)
-    invariant every at, each in picked { is_needed(session, size, done + picked[..at], each) }
+    invariant is_left(session, strength, done + picked, left)
+    invariant every at, each in picked { is_needed(session, strength, done + picked[..at], each) }
     invariant every each in picked { is_representative(session, each) }
     decreases left.size
 
     pick = next_pick(proof_only(session), base, left)
-    proof pick_is_needed(session, size, done + picked, pick, Outcomes { all: left[0] })
+    proof pick_is_needed(session, strength, done + picked, pick, Outcomes { all: left[0] })
     spec before = left
     cross_off(edit left, session, pick)
-    proof crossing_off_leaves_the_rest(session, size, done + picked, pick, before, left)
+    proof crossing_off_leaves_the_rest(session, strength, done + picked, pick, before, left)
     prove done + (picked + [pick]) == (done + picked) + [pick]
     picked.push(pick)
   }
@@ -87,7 +85,7 @@ pub fn picks(session: Session, strength: Int, done: [List<Step>]) -> List<List<S
 // has them all.
 fn next_pick(session: ProofOnly<Session>, base: Order, left: [Combination]) -> List<Step> {
   proved require base.is_for(session), base.admits_all(session), left.size > 0
-  proved require every each in left { is_combination(session, each.size, each) }
+  proved require every each in left { is_group(session, each.size, each) }
   claim is_representative(session, result)
   claim has_outcomes(result, left[0])
   claim never panics
@@ -165,26 +163,26 @@ spec fn are_places(session: Session, steps: [Step], places: [[Int]]) -> Bool {
 
 proof fn pick_is_needed(
   session: Session,
-  size: Int,
+  strength: Int,
   earlier: [[Step]],
   pick: [Step],
   new: Outcomes,
 ) {
-  require is_combination(session, size, new.all),
+  require is_combination(session, strength, new.all),
     has_outcomes(pick, new.all),
     not is_covered(earlier, new.all)
-  claim is_needed(session, size, earlier, pick)
+  claim is_needed(session, strength, earlier, pick)
 }
 
 proof fn crossing_off_leaves_the_rest(
   session: Session,
-  size: Int,
+  strength: Int,
   runs: [[Step]],
   run: [Step],
   before: [[Outcome]],
   left: [[Outcome]],
 ) {
-  require is_left(session, size, runs, before),
+  require is_left(session, strength, runs, before),
     left == before.filter(each => not has_outcomes(run, each))
-  claim is_left(session, size, runs + [run], left)
+  claim is_left(session, strength, runs + [run], left)
 }

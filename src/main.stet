@@ -3,15 +3,18 @@ import big { Nat }
 import cli
 import io
 import system
-import ./classes { Classes, class_count, class_number, is_class_of, numbered_schedule }
-import ./cover
+import ./classes {
+  Classes, class_count, class_number, is_class_of, is_representative, numbered_schedule,
+}
+import ./cover { is_cover }
 import ./lines { Mistake }
 import ./log_file
+import ./order { Outcome }
 import ./races
 import ./schedules { count_schedules }
 import ./session { Session, Step }
 import ./session_file
-import ./shares { Machine, boundary }
+import ./shares { Machine, boundary, run_of }
 
 // Counts and numbers the truly different orders of a shared editing session.
 type Command =
@@ -250,15 +253,36 @@ fn identify(take session: Session, file: cli.FileOrDash, options: Logged) {
   print(class_line(classes, number))
 }
 
+spec fn race_line(session: Session, race: Outcome) -> [u8] {
+  opaque
+  (session.name_of(race.first) else []) + " " + (session.name_of(race.second) else []) + "\n"
+}
+
+spec fn race_listing(session: Session, found: [Outcome]) -> [u8] {
+  found.flat_map(race => race_line(session, race))
+}
+
 fn print_races(session: Session) {
   proved require session.has_schedule(), session.senders_exist()
-
-  found = races.find(session)
-  io.with_stdout(
-    add => for race in found {
-      add("{session.info(race.first).name} {session.info(race.second).name}\n")
+  claim if succeeds {
+    any races.find(_) returned found {
+      races.is_every_race(session, found) and io.printed() == race_listing(session, found)
     }
-  )
+  }
+
+  print_pairs(session, races.find(session))
+}
+
+fn print_pairs(session: Session, found: [Outcome]) {
+  claim if succeeds { io.printed() == race_listing(session, found) }
+
+  io.with_stdout(add => for race in found { add(race_text(session, race)) })
+}
+
+fn race_text(session: Session, race: Outcome) -> Text {
+  claim result == race_line(session, race)
+
+  "{session.info(race.first).name} {session.info(race.second).name}\n"
 }
 
 fn read_runs(session: Session, done: cli.FileOrDash?) -> List<List<Step>> {
@@ -272,25 +296,70 @@ fn read_runs(session: Session, done: cli.FileOrDash?) -> List<List<Step>> {
   log_file.parse_runs(session, text) catch mistake { fail refusal(file.text(), mistake) }
 }
 
+spec fn names_line(session: Session, steps: [Step]) -> [u8] {
+  steps.map(step => session.name_of(step) else []).join(" ") + "\n"
+}
+
+fn names_text(session: Session, steps: [Step]) -> Text {
+  claim result == names_line(session, steps)
+
+  "{session.names(steps).join(" ")}\n"
+}
+
+spec fn cover_listing(session: Session, picks: [[Step]], no_numbers: Bool) -> [u8] {
+  if no_numbers {
+    picks.flat_map(pick => names_line(session, pick))
+  } else {
+    picks.flat_map(pick => line_for(session, class_number(session, pick)))
+  }
+}
+
 fn print_cover(take session: Session, options: Covering, part: Part) {
   proved require session.has_schedule(), session.senders_exist()
+  spec asked = min(value_of_digits(options.strength, 10), Int.max_value())
+  claim if fails Refusal(_) { io.printed() == "" }
+  claim if succeeds {
+    any read_runs(_, _) returned done {
+      any cover.picks(_, _, _) returned whole {
+        is_cover(session, asked, done, whole)
+          and (every pick in whole { is_representative(session, pick) })
+          and io.printed() == cover_listing(
+            session,
+            run_of(whole, part.machine else 1, part.machines else 1),
+            options.no_numbers,
+          )
+      }
+    }
+  }
 
   // A strength that's too large for an Int is above the number of races, as the largest Int is.
   strength = options.strength.to_int() else Int.max_value()
   picks = cover.picks(session, strength, read_runs(session, options.done))
+  prove strength == asked
   share = shares.share_of(picks, part.machine else 1, part.machines else 1)
   if share.is_empty() { return }  // There's no need to count the classes.
   if options.no_numbers { print_schedules(session, share) } else { print_classes(session, share) }
 }
 
 fn print_schedules(session: Session, schedules: [List<Step>]) {
-  io.with_stdout(add => for steps in schedules { add("{session.names(steps).join(" ")}\n") })
+  claim if succeeds { io.printed() == cover_listing(session, schedules, true) }
+
+  io.with_stdout(add => for steps in schedules { add(names_text(session, steps)) })
 }
 
 fn print_classes(take session: Session, schedules: [List<Step>]) {
+  proved require every steps in schedules { session.is_legal(steps) }
+  claim if succeeds { io.printed() == cover_listing(session, schedules, false) }
+
   classes = Classes(session)
-  numbers = schedules.map(steps => classes.number_of(steps) catch _ { panic("a pick is legal") })
-  io.with_stdout(add => for number in numbers { add(class_line(classes, number)) })
+  io.with_stdout(add => for steps in schedules { add(line_of_class(classes, steps)) })
+}
+
+fn line_of_class(classes: Classes, schedule: [Step]) -> Text {
+  proved require classes.session.is_legal(schedule)
+  claim result == line_for(classes.session, class_number(classes.session, schedule))
+
+  class_line(classes, classes.number_of(schedule) catch _ { panic("the schedule is legal") })
 }
 
 fn run(command: Command) {

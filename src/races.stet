@@ -28,6 +28,13 @@ pub spec fn is_every_outcome(session: Session, listed: [Outcome]) -> Bool {
     and every outcome: Outcome { listed.has(outcome) == is_outcome(session, outcome) }
 }
 
+// The list has each race once, in rank order, with the step that ranks first going first.
+pub spec fn is_every_race(session: Session, listed: [Outcome]) -> Bool {
+  are_ranked(listed) and every race: Outcome {
+    listed.has(race) == (is_outcome(session, race) and race.ranks_before(race.reversed()))
+  }
+}
+
 // Returns both outcomes of each race, in rank order.
 pub fn outcomes(session: Session) -> List<Outcome> {
   proved require session.has_schedule(), session.senders_exist()
@@ -92,11 +99,7 @@ pub fn is_forward(outcome: Outcome) -> Bool { outcome.first.lane < outcome.secon
 // Returns each race once, in rank order, as its forward outcome.
 pub fn find(session: Session) -> List<Outcome> {
   proved require session.has_schedule(), session.senders_exist()
-  claim are_ranked(result)
-  claim every race: Outcome {
-    result.has(race) == (is_outcome(session, race) and race.ranks_before(race.reversed()))
-  }
-
+  claim is_every_race(session, result)
   claim never panics
   claim terminates
 

@@ -31,6 +31,7 @@ pub fn share(count: Nat, machine: Machine, machines: Machine) -> Share {
 // Returns a machine's run of the items, which are divided as their numbers would be.
 pub fn share_of<T>(items: [T], machine: Machine, machines: Machine) -> [T] {
   require machine <= machines
+  claim result == run_of(items, machine, machines)
 
   count = Nat.from_u64(u64(items.size))
   start = covered(count, machine - 1, machines).to_u64() else panic("it's at most the count")
@@ -77,4 +78,32 @@ pub proof fn no_number_is_shared(
   require share(count, a, machines).has(number), share(count, b, machines).has(number)
   claim a == b
   claim 1 <= number.value() <= count.value()
+}
+
+pub spec fn run_of<T: Exact>(items: [T], machine: Int, machines: Machine) -> [T] {
+  (start, end) =
+    (boundary(items.size, machine - 1, machines), boundary(items.size, machine, machines))
+  if 0 <= start <= end <= items.size { items[start..end] } else { [] }
+}
+
+// The machines' runs, one after another, are the whole list. So they have each of its items once.
+pub proof fn runs_make_the_whole<T: Exact>(items: [T], machines: Machine) {
+  claim range_list(1, machines + 1).flat_map(machine => run_of(items, machine, machines)) == items
+
+  first_runs_begin_the_list(items, machines, machines)
+}
+
+proof fn first_runs_begin_the_list<T: Exact>(items: [T], few: Int, machines: Machine) {
+  require 0 <= few <= machines
+
+  spec end = boundary(items.size, few, machines)
+  claim 0 <= end <= items.size
+    and range_list(1, few + 1).flat_map(machine => run_of(items, machine, machines)) == items[..end]
+
+  decreases few
+
+  if few > 0 {
+    first_runs_begin_the_list(items, few - 1, machines)
+    prove range_list(1, few + 1) == range_list(1, few) + [few]
+  }
 }

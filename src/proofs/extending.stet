@@ -27,9 +27,9 @@ spec fn last_chance(order: Order, outcome: Outcome) -> Outcome {
 }
 
 proof fn allowed_outcome_extends(session: Session, order: Order, start: [Outcome], next: Outcome) {
-  require admits_just(session, order, start), is_combination(session, start.size, start)
+  require admits_just(session, order, start), is_group(session, start.size, start)
   require is_allowed(session, order, start, next)
-  claim is_combination(session, start.size + 1, start + [next])
+  claim is_group(session, start.size + 1, start + [next])
 
   allowed_outcome_can_happen(session, order, next)
   prove every schedule: Schedule {
@@ -87,7 +87,7 @@ proof fn next_is_hopeful(
   whole: [Outcome],
 ) {
   require admits_just(session, order, start), are_allowed(session, order, start, allowed)
-  require is_combination(session, whole.size, whole),
+  require is_group(session, whole.size, whole),
     start.size < whole.size,
     whole[..start.size] == start
   require 0 <= end <= allowed.size
@@ -112,6 +112,42 @@ proof fn next_is_hopeful(
       }
 
       each_has_a_last_chance(order, schedule, rest, allowed[end..])
+    }
+  }
+}
+
+spec fn forward(outcome: Outcome) -> Outcome {
+  if outcome.first.lane < outcome.second.lane { outcome } else { outcome.reversed() }
+}
+
+// A group has at most one outcome of each race, so its size tells whether it settles them all.
+proof fn combination_has_the_size(
+  session: Session,
+  outcomes: [Outcome],
+  strength: Int,
+  group: [Outcome],
+) {
+  require is_every_outcome(session, outcomes)
+
+  spec race_count = outcomes.count(outcome => outcome.first.lane < outcome.second.lane)
+  claim is_combination(session, strength, group)
+    == is_group(session, min(strength, race_count), group)
+
+  if is_group(session, group.size, group) {
+    races_are_across_lanes(session)
+    each_race = outcomes.filter(outcome => outcome.first.lane < outcome.second.lane)
+    prove every outcome in group { not group.has(outcome.reversed()) }
+    prove every outcome in group { each_race.has(forward(outcome)) }
+    pigeonhole(group, outcome => forward(outcome), each_race)
+    if settles_every_race(session, group) {
+      prove are_ranked(each_race)
+      pigeonhole(each_race, race => if group.has(race) { race } else { race.reversed() }, group)
+    } else if group.size == each_race.size {
+      prove every race: Outcome {
+        if is_outcome(session, race) { group.has(race) or group.has(race.reversed()) }
+      } by {
+        prove each_race.has(forward(race))
+      }
     }
   }
 }

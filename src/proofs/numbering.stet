@@ -26,6 +26,7 @@ spec fn is_branch(session: Session, node: Node, at: Int, branch: Branch) -> Bool
 }
 
 spec fn rank(session: Session, node: Node, rest: [Step]) -> Int {
+  claim result >= 0
   decreases rest.size
 
   at = first_leader(session, node, rest)
