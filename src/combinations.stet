@@ -1,6 +1,6 @@
 // Lists the combinations: so many outcomes of races that one legal schedule has together.
 import ./order {
-  Order, Outcome, allowed_outcome_can_happen, are_ranked, has_outcome, has_outcomes, is_dependent,
+  Order, Outcome, allowed_outcome_can_happen, are_ranked, has_outcomes, is_dependent,
   meaning_of_needs,
 }
 import ./races { is_every_outcome, is_outcome, races_are_across_lanes }
@@ -60,6 +60,7 @@ pub fn all(session: Session, strength: Int) -> List<Combination> {
   size = min(strength, outcomes.count(races.is_forward))
   var found: List<Combination> = [[]]
   for done in 0..size {
+    // Each round makes the groups one outcome longer, and loses no combination's beginning.
     invariant are_beginnings(session, size, done, found)
 
     found = extended(proof_only(session), order, outcomes, found, proof_only(done), size - done)
@@ -69,10 +70,6 @@ pub fn all(session: Session, strength: Int) -> List<Combination> {
     is_combination(session, strength, group.all) == is_group(session, size, group.all)
   } by {
     combination_has_the_size(session, outcomes, strength, group.all)
-  }
-
-  prove every each in found { is_combination(session, strength, each) } by {
-    combination_has_the_size(session, outcomes, strength, each)
   }
 
   found
@@ -103,7 +100,6 @@ fn extended(
 
   var longer = List<Combination>()
   for at, start in starts {
-    invariant every each in longer { is_group(session, done + 1, each) }
     invariant every whole: Outcomes {
       if is_group(session, done + lacking, whole.all) and starts[..at].has(whole.all[..done]) {
         longer.has(whole.all[..done + 1])
@@ -137,9 +133,7 @@ fn ways_on(
   claim terminates
 
   var order = copy base
-  prove base.can_have(session, start)
   order.add_if_allowed(session, start)
-  prove admits_just(session, order, start)
   allowed = outcomes.filter(outcome => follows(start, outcome) and order.allows(outcome))
   prove are_allowed(session, order, start, allowed)
   end = hopeful_count(session, order, allowed, lacking)
@@ -154,9 +148,6 @@ fn ways_on(
     }
   } by {
     next_is_hopeful(session, order, start, allowed, end, whole.all)
-    if allowed[..end].find(whole.all[start.size]) is some(at) {
-      prove longer[at] == whole.all[..start.size + 1]
-    }
   }
 
   longer

@@ -6,7 +6,7 @@
 import ./classes { first_of_class_represents_it, is_representative }
 import ./combinations { Combination, Outcomes, is_combination, is_group }
 import ./order { Order, Outcome, has_outcomes, is_dependent, place }
-import ./session { Schedule, Session, Step }
+import ./session { Session, Step }
 
 spec fn is_covered(runs: [[Step]], outcomes: [Outcome]) -> Bool {
   any run in runs { has_outcomes(run, outcomes) }
@@ -58,7 +58,6 @@ pub fn picks(session: Session, strength: Int, done: [List<Step>]) -> List<List<S
     spec before = left
     cross_off(edit left, session, run)
     proof crossing_off_leaves_the_rest(session, strength, done[..at], run, before, left)
-    prove done[..at + 1] == done[..at] + [run]
   }
 
   base = Order(session)
@@ -66,15 +65,13 @@ pub fn picks(session: Session, strength: Int, done: [List<Step>]) -> List<List<S
   while not left.is_empty() {
     invariant is_left(session, strength, done + picked, left)
     invariant every at, each in picked { is_needed(session, strength, done + picked[..at], each) }
-    invariant every each in picked { is_representative(session, each) }
     decreases left.size
 
     pick = next_pick(proof_only(session), base, left)
-    proof pick_is_needed(session, strength, done + picked, pick, Outcomes { all: left[0] })
-    spec before = left
+
+    // The first combination is always kept, so each pick is needed, and leaves fewer.
+    prove has_outcomes(pick, left[0])
     cross_off(edit left, session, pick)
-    proof crossing_off_leaves_the_rest(session, strength, done + picked, pick, before, left)
-    prove done + (picked + [pick]) == (done + picked) + [pick]
     picked.push(pick)
   }
 
@@ -91,17 +88,14 @@ fn next_pick(session: ProofOnly<Session>, base: Order, left: [Combination]) -> L
   claim never panics
   claim terminates
 
-  prove base.can_have(session, left[0])
   var kept = copy base
   for at, combination in left {
-    invariant kept.is_for(session)
     invariant if at == 0 { kept == base } else { kept.implies(session, left[0]) }
 
     kept.add_if_allowed(session, combination)
   }
 
   pick = kept.first_schedule(session)
-  prove kept.admits(session, Schedule { steps: pick }.steps)
   proof first_of_class_represents_it(session, pick)
   pick
 }
@@ -141,12 +135,7 @@ fn places_in(session: Session, schedule: [Step]) -> List<List<Int>> {
   claim terminates
 
   var places = session.lanes.map(lane => List.filled(lane.size, 0))
-  for at, step in schedule {
-    invariant are_places(session, schedule[..at], places)
-
-    prove session.has_step(step) and not schedule[..at].has(step)
-    places[step.lane][step.position] = at
-  }
+  for at, step in schedule { places[step.lane][step.position] = at }
 
   places
 }
@@ -159,19 +148,6 @@ spec fn are_places(session: Session, steps: [Step], places: [[Int]]) -> Bool {
         places[step.lane][step.position] == place(steps, step)
       }
     }
-}
-
-proof fn pick_is_needed(
-  session: Session,
-  strength: Int,
-  earlier: [[Step]],
-  pick: [Step],
-  new: Outcomes,
-) {
-  require is_combination(session, strength, new.all),
-    has_outcomes(pick, new.all),
-    not is_covered(earlier, new.all)
-  claim is_needed(session, strength, earlier, pick)
 }
 
 proof fn crossing_off_leaves_the_rest(

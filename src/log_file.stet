@@ -101,11 +101,7 @@ fn StepLog.add_words(
       and are_named(session, @steps[old @steps.size..], text.bytes.word_list())
   }
 
-  names = text.words().list()
-  for at, name in names {
-    invariant (old @steps).is_prefix_of(@steps)
-      and are_named(session, @steps[old @steps.size..], names[..at])
-
+  for name in text.words().list() {
     step = known.get(name) else fail line.mistake("no step is named '{name}'")
     @steps.push(step)
     @line_numbers.push(line.number)

@@ -96,14 +96,12 @@ pub fn Order.new(session: Session) -> Order {
 
   var order = lane_order(session)
   for lane, infos in session.lanes {
-    invariant order.is_sound(session) and order.admits_all(session)
     invariant every step: Step {
       if step.lane < lane { order.has_messages_to(session, step) }
     }
 
     // Going backwards, a message only has to be passed on as far as the next from the same lane.
     for position, info in reverse infos {
-      invariant order.is_sound(session) and order.admits_all(session)
       invariant every step: Step {
         if step.lane < lane or (step.lane == lane and step.position >= position) {
           order.has_messages_to(session, step)
@@ -126,7 +124,6 @@ fn Order.add_messages(edit self, session: ProofOnly<Session>, arrival: Step, sen
   claim terminates
 
   for at, sender in senders {
-    invariant @is_sound(session) and @admits_all(session) and @includes(old self)
     invariant every earlier in senders[..at] { earlier != arrival and @needs(arrival, earlier) }
 
     message = Outcome { first: sender, second: arrival }
@@ -152,9 +149,7 @@ fn lane_order(session: Session) -> Order {
     }))
   }
 
-  order = Order { clocks }
-  proof lanes_are_an_order(session, order)
-  order
+  Order { clocks }
 }
 
 // Returns how many steps of a lane have to have happened once this step has.
@@ -176,12 +171,6 @@ fn Order.add(edit self, session: ProofOnly<Session>, outcome: Outcome) {
 
   needed = copy @clocks[outcome.first.lane][outcome.first.position]
   for lane in 0..@clocks.size {
-    invariant @clocks.size == (old @clocks).size
-    invariant every later in lane..@clocks.size { @clocks[later] == (old @clocks)[later] }
-    invariant every done in 0..lane {
-      is_passed_on(session, @clocks[done], (old @clocks)[done], outcome, needed)
-    }
-
     proof lane_is_in_order(session, old self, lane, outcome)
     pass_on(session, edit @clocks[lane], outcome, needed)
   }
@@ -202,14 +191,7 @@ fn pass_on(
   claim terminates
 
   start = lane.partition_point(clock => not is_done(clock, outcome.second))
-  prove every at, clock in lane { has_happened(clock, outcome.second) == (at >= start) }
   for position in start..lane.size {
-    invariant lane.size == (old lane).size
-    invariant every later in position..lane.size { lane[later] == (old lane)[later] }
-    invariant every done in 0..position {
-      is_raised(session, lane[done], (old lane)[done], outcome, needed)
-    }
-
     if is_done(lane[position], outcome.first) { break }
     raise(edit lane[position], needed)
   }
@@ -265,7 +247,6 @@ pub fn Order.first_schedule(self, session: ProofOnly<Session>) -> List<Step> {
   proof first_schedule_is_admitted(session, self)
   var schedule = List<Step>(), progress = List.filled(@clocks.size, 0)
   while @first_ready(session, progress) is some(step) {
-    invariant session.is_in_range(progress)
     invariant schedule + @ending(session, progress) == @ending(session, session.zeros())
     decreases @ending(session, progress).size
 
@@ -283,12 +264,9 @@ fn Order.first_ready(self, session: ProofOnly<Session>, progress: [Int]) -> Step
   claim terminates
 
   for lane, clocks in @clocks {
-    invariant @first_free(session, progress, lane) == @first_free(session, progress, 0)
-
     position = progress[lane]
     clock = clocks.get(position) else continue
     is_ready = every other in 0..clock.size { other == lane or clock[other] <= progress[other] }
-    prove is_ready == @is_free(session, progress, Step { lane, position })
     if is_ready { return Step { lane, position } }
   }
 

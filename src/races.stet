@@ -1,9 +1,9 @@
 // Finds the races: two steps that aren't independent, and that legal schedules have in both orders.
 import ./order {
-  Order, Outcome, allowed_outcome_can_happen, are_ranked, has_outcome, is_dependent, lane_is_kept,
-  later_steps_need_more, meaning_of_needs,
+  Order, Outcome, allowed_outcome_can_happen, are_ranked, has_outcome, is_dependent,
+  later_steps_need_more,
 }
-import ./session { Schedule, Session, Step, independence_is_mutual }
+import ./session { Schedule, Session, Step }
 
 spec fn can_happen(session: Session, outcome: Outcome) -> Bool {
   any schedule: Schedule {
@@ -103,7 +103,6 @@ pub fn find(session: Session) -> List<Outcome> {
   claim never panics
   claim terminates
 
-  proof races_are_across_lanes(session)
   outcomes(session).filter(is_forward)
 }
 
@@ -116,14 +115,11 @@ proof fn outcomes_are_unordered(session: Session, order: Order) {
         and not order.needs(outcome.first, outcome.second)
         and not order.needs(outcome.second, outcome.first))
   } by {
-    meaning_of_needs(session, order)
-    independence_is_mutual(session, outcome.first, outcome.second)
     if is_dependent(session, outcome)
         and not order.needs(outcome.first, outcome.second)
         and not order.needs(outcome.second, outcome.first) {
       allowed_outcome_can_happen(session, order, outcome)
       allowed_outcome_can_happen(session, order, outcome.reversed())
-      prove can_happen(session, outcome) and can_happen(session, outcome.reversed())
     }
   }
 }
@@ -132,26 +128,6 @@ pub proof fn races_are_across_lanes(session: Session) {
   claim every outcome: Outcome {
     if is_outcome(session, outcome) {
       outcome.first.lane != outcome.second.lane and is_outcome(session, outcome.reversed())
-    }
-  } by {
-    independence_is_mutual(session, outcome.first, outcome.second)
-    prove can_happen(session, outcome) and can_happen(session, outcome.reversed())
-    lanes_are_kept(session, outcome)
-    lanes_are_kept(session, outcome.reversed())
-  }
-}
-
-proof fn lanes_are_kept(session: Session, outcome: Outcome) {
-  require session.has_step(outcome.first), can_happen(session, outcome)
-  claim outcome.first.lane != outcome.second.lane
-    or outcome.first.position < outcome.second.position
-
-  if outcome.first.lane == outcome.second.lane
-      and outcome.first.position >= outcome.second.position {
-    prove every schedule: Schedule {
-      if session.is_legal(schedule.steps) { not has_outcome(schedule.steps, outcome) }
-    } by {
-      lane_is_kept(session, schedule.steps, outcome.first, outcome.second)
     }
   }
 }

@@ -102,8 +102,5 @@ proof fn first_runs_begin_the_list<T: Exact>(items: [T], few: Int, machines: Mac
 
   decreases few
 
-  if few > 0 {
-    first_runs_begin_the_list(items, few - 1, machines)
-    prove range_list(1, few + 1) == range_list(1, few) + [few]
-  }
+  if few > 0 { first_runs_begin_the_list(items, few - 1, machines) }
 }

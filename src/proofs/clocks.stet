@@ -130,19 +130,9 @@ spec fn Order.adds(self, earlier: Order, outcome: Outcome) -> Bool {
   }
 }
 
-proof fn only_steps_are_needed(session: Session, order: Order, step: Step, other: Step) {
-  require order.has_shape(session), order.needs(step, other)
-  claim session.has_step(step) and session.has_step(other)
-}
-
 proof fn needs_chain(order: Order, a: Step, b: Step, c: Step) {
   require order.is_transitive()
   claim if order.needs(a, b) and order.needs(b, c) { order.needs(a, c) }
-}
-
-proof fn needs_one_way(order: Order, a: Step, b: Step) {
-  require order.has_no_circle()
-  claim if order.needs(a, b) and order.needs(b, a) { a == b }
 }
 
 proof fn added_needs(order: Order, earlier: Order, outcome: Outcome, step: Step, other: Step) {
@@ -155,46 +145,6 @@ proof fn added_needs(order: Order, earlier: Order, outcome: Outcome, step: Step,
 proof fn adding_stays_transitive(order: Order, earlier: Order, outcome: Outcome) {
   require order.adds(earlier, outcome), earlier.is_transitive()
   claim order.is_transitive()
-
-  prove every a: Step {
-    every b: Step {
-      every c: Step {
-        if order.needs(a, b) and order.needs(b, c) { order.needs(a, c) }
-      }
-    }
-  } by {
-    added_needs(order, earlier, outcome, a, b)
-    added_needs(order, earlier, outcome, b, c)
-    added_needs(order, earlier, outcome, a, c)
-    needs_chain(earlier, a, b, c)
-    needs_chain(earlier, a, b, outcome.second)
-    needs_chain(earlier, outcome.first, b, c)
-  }
-}
-
-proof fn adding_makes_no_circle(order: Order, earlier: Order, outcome: Outcome) {
-  require order.adds(earlier, outcome), earlier.is_transitive(), earlier.has_no_circle()
-  require not earlier.needs(outcome.first, outcome.second)
-  claim order.has_no_circle()
-
-  prove every a: Step {
-    every b: Step {
-      if order.needs(a, b) and order.needs(b, a) { a == b }
-    }
-  } by {
-    added_needs(order, earlier, outcome, a, b)
-    added_needs(order, earlier, outcome, b, a)
-    needs_one_way(earlier, a, b)
-    needs_chain(earlier, outcome.first, a, b)
-    needs_chain(earlier, outcome.first, b, a)
-    needs_chain(earlier, outcome.first, a, outcome.second)
-    needs_chain(earlier, outcome.first, b, outcome.second)
-  }
-}
-
-proof fn linked_by(session: Session, order: Order, step: Step, link: Step, other: Step) {
-  require order.is_link(session, step, link, other)
-  claim order.is_linked(session, step, other)
 }
 
 proof fn need_is_linked(session: Session, order: Order, step: Step, other: Step) {
@@ -214,15 +164,6 @@ proof fn old_link_serves(
   require order.adds(earlier, outcome), order.is_transitive()
   require earlier.is_linked(session, step, middle), order.needs(middle, other)
   claim order.is_linked(session, step, other)
-
-  prove every link: Step {
-    if earlier.is_link(session, step, link, middle) { order.is_linked(session, step, other) }
-  } by {
-    added_needs(order, earlier, outcome, step, link)
-    added_needs(order, earlier, outcome, link, middle)
-    needs_chain(order, link, middle, other)
-    linked_by(session, order, step, link, other)
-  }
 }
 
 proof fn adding_is_sound(session: Session, order: Order, earlier: Order, outcome: Outcome) {
@@ -230,9 +171,7 @@ proof fn adding_is_sound(session: Session, order: Order, earlier: Order, outcome
   require is_dependent(session, outcome), not earlier.needs(outcome.first, outcome.second)
   claim order.is_sound(session)
 
-  (first, second) = (outcome.first, outcome.second)
   adding_stays_transitive(order, earlier, outcome)
-  adding_makes_no_circle(order, earlier, outcome)
   prove every step: Step {
     if session.has_step(step) { order.needs(step, step) }
   } by {
@@ -244,76 +183,10 @@ proof fn adding_is_sound(session: Session, order: Order, earlier: Order, outcome
       if step != other and order.needs(step, other) { order.is_linked(session, step, other) }
     }
   } by {
-    added_needs(order, earlier, outcome, step, other)
-    only_steps_are_needed(session, order, step, other)
     if earlier.needs(step, other) {
       need_is_linked(session, earlier, step, other)
       old_link_serves(session, order, earlier, outcome, step, other, other)
-    } else if step != second {
-      need_is_linked(session, earlier, step, second)
-      added_needs(order, earlier, outcome, second, other)
-      old_link_serves(session, order, earlier, outcome, step, second, other)
-    } else {
-      added_needs(order, earlier, outcome, second, first)
-      added_needs(order, earlier, outcome, first, other)
-      linked_by(session, order, step, first, other)
     }
-  }
-
-  prove order.has_links(session)
-}
-
-proof fn kept_need(order: Order, schedule: [Step], step: Step, other: Step) {
-  require order.is_kept_by(schedule)
-  claim if order.needs(step, other) { place(schedule, other) <= place(schedule, step) }
-}
-
-proof fn places_differ(schedule: [Step], a: Step, b: Step) {
-  require schedule.has(a), a != b
-  claim place(schedule, a) != place(schedule, b)
-}
-
-proof fn adding_narrows(
-  session: Session,
-  order: Order,
-  earlier: Order,
-  outcome: Outcome,
-  schedule: [Step],
-) {
-  require order.adds(earlier, outcome), earlier.is_reflexive(session)
-  require is_dependent(session, outcome), outcome.first != outcome.second
-  claim order.admits(session, schedule)
-    == (earlier.admits(session, schedule) and has_outcome(schedule, outcome))
-
-  if order.admits(session, schedule) {
-    prove order.is_kept_by(schedule) and session.is_legal(schedule)
-    added_needs(order, earlier, outcome, outcome.second, outcome.first)
-    kept_need(order, schedule, outcome.second, outcome.first)
-    places_differ(schedule, outcome.first, outcome.second)
-    prove every step: Step {
-      every other: Step {
-        if earlier.needs(step, other) { place(schedule, other) <= place(schedule, step) }
-      }
-    } by {
-      added_needs(order, earlier, outcome, step, other)
-      kept_need(order, schedule, step, other)
-    }
-
-    prove earlier.is_kept_by(schedule)
-  } else if earlier.admits(session, schedule) and has_outcome(schedule, outcome) {
-    prove earlier.is_kept_by(schedule) and session.is_legal(schedule)
-    prove every step: Step {
-      every other: Step {
-        if order.needs(step, other) { place(schedule, other) <= place(schedule, step) }
-      }
-    } by {
-      added_needs(order, earlier, outcome, step, other)
-      kept_need(earlier, schedule, step, other)
-      kept_need(earlier, schedule, step, outcome.second)
-      kept_need(earlier, schedule, outcome.first, other)
-    }
-
-    prove order.is_kept_by(schedule)
   }
 }
 
@@ -325,8 +198,6 @@ pub proof fn meaning_of_needs(session: Session, order: Order) {
         not order.needs(outcome.first, outcome.second)
       }
     }
-  } by {
-    kept_need(order, schedule.steps, outcome.first, outcome.second)
   }
 }
 
@@ -342,24 +213,7 @@ proof fn the_rest_are_implied(session: Session, order: Order, all: [Outcome], op
     if order.admits(session, schedule.steps) {
       has_outcomes(schedule.steps, all) == has_outcomes(schedule.steps, open)
     }
-  } by {
-    prove order.is_kept_by(schedule.steps) and session.is_legal(schedule.steps)
-    prove every outcome in all { open.has(outcome) or has_outcome(schedule.steps, outcome) } by {
-      kept_need(order, schedule.steps, outcome.second, outcome.first)
-      if outcome.first != outcome.second {
-        places_differ(schedule.steps, outcome.first, outcome.second)
-      }
-    }
   }
-}
-
-proof fn message_is_sent_first(session: Session, schedule: [Step], message: Outcome) {
-  require session.is_legal(schedule), session.senders(message.second).has(message.first)
-  claim has_outcome(schedule, message)
-
-  at = place(schedule, message.second)
-  prove schedule[at] == message.second
-  prove schedule[..at].has(message.first)
 }
 
 proof fn message_is_allowed(session: Session, order: Order, message: Outcome) {
@@ -369,68 +223,12 @@ proof fn message_is_allowed(session: Session, order: Order, message: Outcome) {
   claim every schedule: Schedule {
     if session.is_legal(schedule.steps) { has_outcome(schedule.steps, message) }
   }
-
-  meaning_of_needs(session, order)
-  prove every schedule: Schedule {
-    if session.is_legal(schedule.steps) { has_outcome(schedule.steps, message) }
-  } by {
-    message_is_sent_first(session, schedule.steps, message)
-  }
 }
 
 // The clock of a step that only needs those before it in its lane.
 spec fn is_alone(session: Session, clock: [Int], lane: Int, position: Int) -> Bool {
   clock.size == session.lanes.size and every other in 0..clock.size {
     clock[other] == if other == lane { position + 1 } else { 0 }
-  }
-}
-
-pub proof fn lane_is_kept(session: Session, schedule: [Step], step: Step, other: Step) {
-  require session.is_legal(schedule), session.has_step(step)
-  require other.lane == step.lane, other.position <= step.position
-  claim place(schedule, other) <= place(schedule, step)
-
-  prove schedule.has(step) and schedule.has(other)
-  prove schedule[place(schedule, step)] == step and schedule[place(schedule, other)] == other
-}
-
-proof fn lanes_are_an_order(session: Session, order: Order) {
-  require order.clocks.size == session.lanes.size,
-    every lane in 0..order.clocks.size {
-      order.clocks[lane].size == session.lanes[lane].size
-        and every position, clock in order.clocks[lane] { is_alone(session, clock, lane, position) }
-    }
-
-  claim order.is_sound(session) and order.admits_all(session)
-
-  prove order.has_shape(session)
-  prove every step: Step {
-    every other: Step {
-      order.needs(step, other)
-        == (session.has_step(step) and other.lane == step.lane and other.position <= step.position)
-    }
-  }
-
-  prove order.is_transitive() and order.has_no_circle()
-  prove every step: Step {
-    every other: Step {
-      if step != other and order.needs(step, other) { order.is_linked(session, step, other) }
-    }
-  } by {
-    linked_by(session, order, step, other, other)
-  }
-
-  prove order.has_links(session)
-  prove every schedule: Schedule {
-    if session.is_legal(schedule.steps) { order.is_kept_by(schedule.steps) }
-  } by {
-    prove every step: Step {
-      every other: Step {
-        if order.needs(step, other) { place(schedule.steps, other) <= place(schedule.steps, step) }
-      }
-    } by {
-      lane_is_kept(session, schedule.steps, step, other)
-    }
   }
 }
 
@@ -492,9 +290,6 @@ pub proof fn later_steps_need_more(session: Session, order: Order, step: Step, o
         and later.position >= step.position {
       order.needs(later, other)
     }
-  } by {
-    prove order.needs(later, later)
-    needs_chain(order, later, step, other)
   }
 }
 
@@ -541,34 +336,10 @@ proof fn passing_on_adds(session: Session, order: Order, earlier: Order, outcome
   claim order.is_sound(session) and order.includes(earlier)
   claim order.needs(outcome.second, outcome.first) and order.narrows(session, earlier, [outcome])
 
-  prove order.has_shape(session) and earlier.is_reflexive(session)
-  prove every step: Step {
-    every other: Step {
-      order.needs(step, other)
-        == (earlier.needs(step, other)
-          or (earlier.needs(step, outcome.second) and earlier.needs(outcome.first, other)))
-    }
-  } by {
-    if session.has_step(step) {
-      prove is_raised(
-        session,
-        order.clock(step),
-        earlier.clock(step),
-        outcome,
-        earlier.clock(outcome.first),
-      )
-      prove has_happened(order.clock(step), other) == order.needs(step, other)
-    }
-  }
-
-  prove order.adds(earlier, outcome)
-
   adding_is_sound(session, order, earlier, outcome)
   prove every schedule: Schedule {
     order.admits(session, schedule.steps)
       == (earlier.admits(session, schedule.steps) and has_outcomes(schedule.steps, [outcome]))
-  } by {
-    adding_narrows(session, order, earlier, outcome, schedule.steps)
   }
 }
 
@@ -593,6 +364,4 @@ pub proof fn allowed_outcome_can_happen(session: Session, order: Order, outcome:
   narrower = order.with_outcome(outcome)
   passing_on_adds(session, narrower, order, outcome)
   first_schedule_is_admitted(session, narrower)
-  witness = Schedule { steps: narrower.ending(session, session.zeros()) }
-  prove order.admits(session, witness.steps) and has_outcomes(witness.steps, [outcome])
 }

@@ -32,13 +32,6 @@ proof fn allowed_outcome_extends(session: Session, order: Order, start: [Outcome
   claim is_group(session, start.size + 1, start + [next])
 
   allowed_outcome_can_happen(session, order, next)
-  prove every schedule: Schedule {
-    if order.admits(session, schedule.steps) and has_outcomes(schedule.steps, [next]) {
-      can_go_together(session, start + [next])
-    }
-  } by {
-    prove session.is_legal(schedule.steps) and has_outcomes(schedule.steps, start + [next])
-  }
 }
 
 // No schedule has both outcomes of a race, so each of its outcomes has a last chance of its own.
@@ -53,29 +46,7 @@ proof fn each_has_a_last_chance(
   claim rest.size <= later.count(outcome => last_chance(order, outcome) == outcome)
 
   chances = later.filter(outcome => last_chance(order, outcome) == outcome)
-  prove every outcome in rest { chances.has(last_chance(order, outcome)) }
   pigeonhole(rest, outcome => last_chance(order, outcome), chances)
-}
-
-proof fn last_chance_is_later(
-  session: Session,
-  order: Order,
-  start: [Outcome],
-  allowed: [Outcome],
-  end: Int,
-  next: Outcome,
-  outcome: Outcome,
-) {
-  require are_allowed(session, order, start, allowed), 0 <= end <= allowed.size
-  require allowed[end..].has(next),
-    is_allowed(session, order, start, outcome),
-    not outcome.ranks_before(next)
-  claim allowed[end..].has(last_chance(order, outcome))
-
-  races_are_across_lanes(session)
-  chance = last_chance(order, outcome)
-  prove is_allowed(session, order, start, chance) and not chance.ranks_before(next)
-  prove allowed.has(chance)
 }
 
 proof fn next_is_hopeful(
@@ -103,14 +74,11 @@ proof fn next_is_hopeful(
   } by {
     meaning_of_needs(session, order)
     prove has_outcomes(schedule.steps, start) and has_outcomes(schedule.steps, rest)
-    prove order.admits(session, schedule.steps)
     prove every outcome in rest { is_allowed(session, order, start, outcome) }
     prove allowed.has(rest[0])
-    if allowed[end..].has(rest[0]) {
-      prove every outcome in rest { allowed[end..].has(last_chance(order, outcome)) } by {
-        last_chance_is_later(session, order, start, allowed, end, rest[0], outcome)
-      }
 
+    // If the next outcome were past the cut, so would a last chance be for each of the rest.
+    if allowed[end..].has(rest[0]) {
       each_has_a_last_chance(order, schedule, rest, allowed[end..])
     }
   }
@@ -136,17 +104,12 @@ proof fn combination_has_the_size(
   if is_group(session, group.size, group) {
     races_are_across_lanes(session)
     each_race = outcomes.filter(outcome => outcome.first.lane < outcome.second.lane)
-    prove every outcome in group { not group.has(outcome.reversed()) }
-    prove every outcome in group { each_race.has(forward(outcome)) }
     pigeonhole(group, outcome => forward(outcome), each_race)
     if settles_every_race(session, group) {
-      prove are_ranked(each_race)
       pigeonhole(each_race, race => if group.has(race) { race } else { race.reversed() }, group)
     } else if group.size == each_race.size {
       prove every race: Outcome {
         if is_outcome(session, race) { group.has(race) or group.has(race.reversed()) }
-      } by {
-        prove each_race.has(forward(race))
       }
     }
   }

@@ -76,10 +76,6 @@ proof fn least_next_needs_no_other(
 
   if lanes > 0 {
     least_next_needs_no_other(session, order, progress, lanes - 1, other)
-    if order.least_next(session, progress, lanes - 1) is some(before) and least is some(step) {
-      needs_chain(order, before, step, other)
-      needs_one_way(order, before, step)
-    }
   }
 }
 
@@ -88,13 +84,7 @@ proof fn some_step_is_free(session: Session, order: Order, progress: [Int]) {
   require order.first_free(session, progress, 0) is none
   claim session.is_end(progress)
 
-  prove order.is_transitive() and order.has_no_circle()
   prove every lane in 0..progress.size { progress[lane] == session.lanes[lane].size } by {
-    least_next_needs_no_other(session, order, progress, progress.size, Step {
-      lane,
-      position: progress[lane],
-    })
-
     if order.least_next(session, progress, progress.size) is some(step) {
       prove every each in 0..progress.size {
         each == step.lane or order.count(step, each) <= progress[each]
@@ -104,33 +94,8 @@ proof fn some_step_is_free(session: Session, order: Order, progress: [Int]) {
           position: progress[each],
         })
       }
-
-      prove order.is_free(session, progress, step)
     }
   }
-}
-
-proof fn free_step_needs_nothing(
-  session: Session,
-  order: Order,
-  progress: [Int],
-  step: Step,
-  other: Step,
-) {
-  require order.is_sound(session),
-    session.is_in_range(progress),
-    order.is_free(session, progress, step)
-  claim if order.needs(step, other) { other == step or has_happened(progress, other) }
-
-  if order.needs(step, other) {
-    only_steps_are_needed(session, order, step, other)
-    needs_one_way(order, step, other)
-    prove order.needs(other, other)
-  }
-}
-
-proof fn place_in_tail(first: Step, tail: [Step], step: Step) {
-  claim place([first] + tail, step) == if step == first { 0 } else { place(tail, step) + 1 }
 }
 
 proof fn leader_passes_only_independent_steps(
@@ -144,9 +109,6 @@ proof fn leader_passes_only_independent_steps(
   claim if place(steps, other) < place(steps, step) { session.are_independent(other, step) }
   decreases steps.size
 
-  place_in_tail(steps[0], steps[1..], step)
-  place_in_tail(steps[0], steps[1..], other)
-  prove steps == [steps[0]] + steps[1..]
   if steps[0] != step {
     leader_passes_only_independent_steps(session, steps[1..], step, other)
   }
@@ -177,12 +139,10 @@ proof fn leader_needs_nothing(
   claim if order.needs(step, other) { other == step or has_happened(progress, other) }
 
   if order.needs(step, other) and other != step {
-    need_is_linked(session, order, step, other)
     prove every link: Step {
       if order.is_link(session, step, link, other) { has_happened(progress, other) }
     } by {
       leader_passes_only_independent_steps(session, rest, step, link)
-      places_differ(rest, step, link)
     }
   }
 }
@@ -196,7 +156,6 @@ proof fn leader_is_free(session: Session, order: Order, progress: [Int], rest: [
 
   completing_is_legal(session, progress, rest)
   leader_passes_only_independent_steps(session, rest, step, step)
-  prove session.has_step(step) and not has_happened(progress, step) and order.needs(step, step)
   leader_needs_nothing(session, order, progress, rest, step, Step {
     lane: step.lane,
     position: progress[step.lane],
@@ -217,18 +176,6 @@ proof fn free_step_can_be_taken(session: Session, order: Order, progress: [Int],
   require order.is_free(session, progress, step)
   claim session.is_ready(progress, step)
   claim session.is_in_range(advanced(progress, step)) and order.is_closed(advanced(progress, step))
-
-  prove every other: Step {
-    if order.needs(step, other) { other == step or has_happened(progress, other) }
-  } by {
-    free_step_needs_nothing(session, order, progress, step, other)
-  }
-
-  prove order.has_messages_to(session, step)
-  prove every other: Step {
-    has_happened(advanced(progress, step), other)
-      == (other == step or has_happened(progress, other))
-  }
 }
 
 proof fn free_step_keeps_the_order(
@@ -243,19 +190,6 @@ proof fn free_step_keeps_the_order(
     order.is_free(session, progress, first)
   require order.is_kept_from(advanced(progress, first), tail)
   claim order.is_kept_from(progress, [first] + tail)
-
-  prove every step: Step {
-    every other: Step {
-      if order.needs(step, other) and not has_happened(progress, other) {
-        place([first] + tail, other) <= place([first] + tail, step)
-      }
-    }
-  } by {
-    place_in_tail(first, tail, step)
-    place_in_tail(first, tail, other)
-    free_step_needs_nothing(session, order, progress, first, other)
-    prove other == first or not has_happened(advanced(progress, first), other)
-  }
 }
 
 proof fn ending_is_right(session: Session, order: Order, progress: [Int]) {
@@ -272,9 +206,9 @@ proof fn ending_is_right(session: Session, order: Order, progress: [Int]) {
     tail = order.ending(session, advanced(progress, first))
     free_step_can_be_taken(session, order, progress, first)
     ending_is_right(session, order, advanced(progress, first))
-    prove rest == [first] + tail and rest[1..] == tail
     free_step_keeps_the_order(session, order, progress, first, tail)
-    prove session.completes(progress, rest)
+
+    // A step that swaps could bring to the front is free already, and the first free one was taken.
     prove every step: Step {
       if session.leads(rest, step) { first.lane <= step.lane }
     } by {

@@ -222,7 +222,6 @@ proof fn first_of_class_is_a_path(session: Session, node: Node, rest: [Step]) {
 
     // The first step leads the rest, and no step in a lower lane does.
     prove session.leads(rest, rest[0]) and moves(session, node).has(rest[0])
-    prove step == rest[0]
     below = child(session, node, step)
     first_of_class_is_a_path(session, below, rest[1..])
     rank_is_in_range(session, below, rest[1..])
@@ -230,6 +229,5 @@ proof fn first_of_class_is_a_path(session: Session, node: Node, rest: [Step]) {
     prove paths_before(session, node, at) <= wanted < paths_before(session, node, at + 1)
     holding = branch_holding(session, node, wanted)
     if holding < at { paths_add_up(session, node, holding, at) }
-    prove holding == at
   }
 }
