@@ -27,8 +27,8 @@ Build it with `stet build -o edit-orders`, and try it on [a sample session](exam
 `list` with no options prints every class. Classes and machines count from 1. A number means the
 same on every machine that has the same session file, and may change when that file does.
 
-It exits with 1 for a mistake in a session, a log or a class number, and with 2 for a wrong command
-line, a file that can't be read or output that can't be written.
+It exits with 1 for a mistake in a session, a log, a done run or a class number, and with 2 for a
+wrong command line, a file that can't be read or output that can't be written.
 
 ## A session file
 
@@ -52,6 +52,38 @@ class with that class's representative, or says which step couldn't have happene
 If the run stopped at the failure, add `--partial`. That prints one class that has a schedule which
 begins as the log does. If there are several, it says how many on standard error.
 
+## Covering the races
+
+When there are too many classes to test, a few can still try the races together. A *race* is two
+steps that aren't independent, and that legal schedules have in both orders. Each of those orders is
+an *outcome*. `races` prints a line for each race:
+
+    $ ./edit-orders races examples/two-typists.txt | head -n 3
+    ann-types ann-gets-typing
+    ann-types ann-gets-bold
+    ann-deletes ann-gets-typing
+
+A *combination* is K outcomes that one legal schedule has together, or with fewer than K races, an
+outcome of every race. `cover` prints classes that between them have every combination:
+
+    $ ./edit-orders cover examples/two-typists.txt
+    1: ann-types ann-deletes bob-types bob-bolds bob-gets-typing bob-gets-delete ann-gets-typing ann-gets-bold
+    6: ann-types ann-deletes bob-gets-typing bob-gets-delete bob-types bob-bolds ann-gets-typing ann-gets-bold
+    10: ann-types bob-types bob-gets-typing bob-bolds ann-gets-typing ann-gets-bold ann-deletes bob-gets-delete
+    19: bob-types ann-gets-typing ann-types ann-deletes bob-gets-typing bob-gets-delete bob-bolds ann-gets-bold
+    17: bob-types bob-bolds ann-gets-typing ann-gets-bold ann-types ann-deletes bob-gets-typing bob-gets-delete
+    13: ann-types bob-gets-typing bob-types bob-bolds ann-gets-typing ann-gets-bold ann-deletes bob-gets-delete
+
+**A bug that needs more than K outcomes together may be missed.** Every machine picks the same
+cover, by the rule in [NOTES.md](NOTES.md), and it isn't always the smallest one.
+
+| Option | What it does |
+|-|-|
+| `--strength K` | Sets K, which is 2 if it isn't given. |
+| `--done FILE` | Gives runs that were already tested, one whole log on each line, so that only what they miss is covered. A line may begin with a label such as `7:`, and `-` is standard input. The first line that isn't a legal schedule is refused. |
+| `--machine M --machines N` | Prints only that machine's run of the lines. Give every machine the same strength and done runs. |
+| `--no-numbers` | Leaves out the numbers. Use it for a session that's too wide to count. |
+
 ## Size
 
 Numbers have no limit, and the schedules are counted without being listed. A session with few
@@ -69,6 +101,23 @@ nothing caps them. When every edit goes to every other user, over connections th
 `count` also counts the schedules, which can be slow even with few classes, if messages tie many
 users together until the end. Ten users with five edits each, who all report to one last step, are
 too many. `shares --machines 1` then gives the number of classes alone.
+
+`races` and `cover --no-numbers` don't count the classes. With numbers, `cover` has to, as `show`
+does. For the same kind of session:
+
+| Users | Edits each | Races | Strength | Lines | `cover --no-numbers` takes |
+|-|-|-|-|-|-|
+| 3 | 3 | 81 | 2 | 24 | 0.01 s |
+| 3 | 3 | 81 | 3 | 158 | 0.4 s and 0.1 GB |
+| 6 | 2 | 360 | 2 | 76 | 0.05 s |
+| 8 | 2 | 896 | 2 | 182 | 0.6 s and 0.1 GB |
+| 5 | 2 | 200 | 3 | 187 | 8 s and 1.5 GB |
+| 6 | 2 | 360 | 3 | 227 | 60 s and 9 GB |
+
+`cover` keeps every combination in memory, so a higher strength soon costs too much, even with few
+classes: 36 races take 18 s and 1.1 GB at strength 5. It goes through those that are left for each
+line and each done run. If the strength is at least the number of races, every class is needed, and
+`list` is much quicker.
 
 ## What's proved, and what's tested
 
@@ -110,8 +159,20 @@ These are proved for every session file and log.
   prints has such a schedule. It counts the classes that fit exactly, but the warning that gives
   that count is only tested.
 
+**Races and covers.**
+
+- `races` prints each race once, in order, and nothing else.
+- Every combination is in a class of the cover or in a done run. Each class of the cover has one that
+  no done run or earlier line has.
+- Each line is a class's representative, and its number is the one that `identify` gives it.
+- `cover` prints its machine's run of the lines. The machines' runs, one after another, are the whole
+  cover.
+- If a file of done runs is accepted, each of its lines is a legal schedule, and is read with no word
+  dropped or moved. If it's refused, nothing is printed.
+
 **Always an answer.** Once its command line has been read, no command panics. Parsing a file, finding
-a deadlock, counting, and working out a representative, a share or a log's class all come to an end.
+a deadlock or the races, counting, picking a cover, and working out a representative, a share of the
+numbers or a log's class all come to an end.
 
 The proofs stop here:
 
@@ -129,9 +190,11 @@ The rest is only tested:
 - The words and line numbers of messages, including the warning that several classes fit a log.
 - That the search for classes keeps no dead ends, which is what makes few classes quick to number.
 - That a representative is its class's first schedule, and that classes are numbered in that order.
+- That a cover's classes are the very ones that the rule for picking names, in that order.
+- That it's the first bad line of the done runs that's refused.
 
 The tests draw session files with users' names, several sides and arrivals, shuffled lines and
 deadlocks. Up to 7 steps, they compare the answers with a model that lists every schedule and tries
-every swap. Up to 14, they compare the counts with a formula, and check which swaps keep a number.
-Up to 70, they compare each message and independent pair with the file. Scripts run the built
-program on very wide and very long sessions.
+every swap, and that picks a cover by following the rule word by word. Up to 14, they compare the
+counts with a formula, and check which swaps keep a number. Up to 70, they compare each message and
+independent pair with the file. Scripts run the built program on very wide and very long sessions.
