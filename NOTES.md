@@ -1,7 +1,12 @@
 # Notes
 
 ## Open questions about the spec
-None.
+- What has a done run covered, if it stopped early? The ticket says that `cover --partial` saves
+  pasting in the line from `identify --partial`. But that line has an ending that never ran, and
+  counting it would leave combinations in no printed class and no done run, against rule 11. So a
+  short run only has an outcome if it took both steps, and `cover` may print other lines, or more,
+  than it would after pasting. Should a race also count if the run took just one of its steps? That
+  settles their order, but a bug in it can't show until the other step runs, so for now it doesn't.
 
 ## Rules that must always hold
 1. No schedule delivers a message before it is sent.
@@ -15,10 +20,12 @@ None.
 9. A session has every step and message in its file, and only the independence that the file states.
 10. A session is refused as a deadlock exactly when it has no legal schedule.
 11. Every combination is in a class that `cover` prints or in a done run, and each printed class has
-    one that no done run or earlier line has.
+    one that no done run or earlier line has. No run is credited with a step that it didn't take.
 12. Each line of a cover is a class's representative, and its number is the one that `identify`
     gives it.
 13. The machines' shares of a cover have each of its lines once.
+14. With `--partial`, a done line is accepted exactly when some legal schedule begins that way.
+15. A file that has only whole runs gives the same lines with `--partial` as without it.
 
 ## Other rules
 - The session's author chooses whether receiving a message is one of a user's own steps. An arrival
@@ -50,5 +57,6 @@ None.
   the lowest-numbered class that has all that were kept. Lines come in the order picked.
 - A machine's share of a cover is a run of its lines, divided as `shares` divides numbers. With more
   machines than lines, some print nothing and exit with 0.
-- In a `--done` file, a line with only a label is a run that stops early, and is refused. A run may
-  be given twice. A file that isn't UTF-8 is refused as a whole, with no line, as a log is.
+- In a `--done` file, a line with only a label is a run of no steps, so it needs `--partial`. A run
+  may be given twice. A file that isn't UTF-8 is refused as a whole, with no line, as a log is.
+- A session with no races has one empty combination, which any done run has, however short it is.
