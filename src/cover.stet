@@ -5,11 +5,18 @@
 // So the first schedule that has some outcomes stands for the lowest-numbered class that has them.
 import ./classes { first_of_class_represents_it, is_representative }
 import ./combinations { Combination, Outcomes, is_combination, is_group }
-import ./order { Order, Outcome, has_outcomes, is_dependent, place }
+import ./order { Order, Outcome, has_outcome, has_outcomes, is_dependent, place }
 import ./session { Session, Step }
 
+// The run took both steps of each outcome, in that order. It may have stopped before some others.
+spec fn has_tried(run: [Step], outcomes: [Outcome]) -> Bool {
+  every outcome in outcomes {
+    run.has(outcome.first) and run.has(outcome.second) and has_outcome(run, outcome)
+  }
+}
+
 spec fn is_covered(runs: [[Step]], outcomes: [Outcome]) -> Bool {
-  any run in runs { has_outcomes(run, outcomes) }
+  any run in runs { has_tried(run, outcomes) }
 }
 
 // The pick has a combination that none of the earlier runs has.
@@ -42,10 +49,10 @@ spec fn is_left(session: Session, strength: Int, runs: [[Step]], left: [[Outcome
 }
 
 // Returns the representatives of the classes, in the order picked. The done runs count as earlier
-// picks.
+// picks, but one that stopped early only counts as far as it got.
 pub fn picks(session: Session, strength: Int, done: [List<Step>]) -> List<List<Step>> {
   proved require session.has_schedule(), session.senders_exist(), strength >= 0
-  proved require every run in done { session.is_legal(run) }
+  proved require every run in done { session.can_begin(run) }
   claim is_cover(session, strength, done, result)
   claim every pick in result { is_representative(session, pick) }
   claim never panics
@@ -100,42 +107,43 @@ fn next_pick(session: ProofOnly<Session>, base: Order, left: [Combination]) -> L
   pick
 }
 
-// Removes the combinations that a legal schedule has.
-fn cross_off(edit left: List<Combination>, session: Session, schedule: [Step]) {
-  proved require session.is_legal(schedule)
+// Removes the combinations that a run has tried.
+fn cross_off(edit left: List<Combination>, session: Session, run: [Step]) {
+  proved require session.can_begin(run)
   proved require every each in left {
     every outcome in each { is_dependent(session, outcome) }
   }
 
-  claim left == (old left).filter(each => not has_outcomes(schedule, each))
+  claim left == (old left).filter(each => not has_tried(run, each))
   claim never panics
   claim terminates
 
-  places = places_in(session, schedule)
-  left.retain(combination => not is_in(session, schedule, places, combination))
+  places = places_in(session, run)
+  left.retain(combination => not is_in(session, run, places, combination))
 }
 
-fn is_in(session: Session, schedule: [Step], places: [List<Int>], outcomes: [Outcome]) -> Bool {
-  proved require session.is_legal(schedule), are_places(session, schedule, places)
+fn is_in(session: Session, run: [Step], places: [List<Int>], outcomes: [Outcome]) -> Bool {
+  proved require are_places(session, run, places)
   proved require every outcome in outcomes { is_dependent(session, outcome) }
-  claim result == has_outcomes(schedule, outcomes)
+  claim result == has_tried(run, outcomes)
   claim never panics
 
   outcomes.all(outcome => {
     (first, second) = (outcome.first, outcome.second)
-    places[first.lane][first.position] < places[second.lane][second.position]
+    places[first.lane][first.position] < places[second.lane][second.position] < run.size
   })
 }
 
-// Returns where each step is in the schedule, by its lane and position.
-fn places_in(session: Session, schedule: [Step]) -> List<List<Int>> {
-  proved require session.is_legal(schedule)
-  claim are_places(session, schedule, result)
+// Returns where each step is in the run, by its lane and position. A step that the run didn't reach
+// is put just past its end.
+fn places_in(session: Session, run: [Step]) -> List<List<Int>> {
+  proved require session.can_begin(run)
+  claim are_places(session, run, result)
   claim never panics
   claim terminates
 
-  var places = session.lanes.map(lane => List.filled(lane.size, 0))
-  for at, step in schedule { places[step.lane][step.position] = at }
+  var places = session.lanes.map(lane => List.filled(lane.size, run.size))
+  for at, step in run { places[step.lane][step.position] = at }
 
   places
 }
@@ -144,9 +152,7 @@ spec fn are_places(session: Session, steps: [Step], places: [[Int]]) -> Bool {
   places.size == session.lanes.size
     and (every lane in 0..places.size { places[lane].size == session.lanes[lane].size })
     and every step: Step {
-      if session.has_step(step) and steps.has(step) {
-        places[step.lane][step.position] == place(steps, step)
-      }
+      if session.has_step(step) { places[step.lane][step.position] == place(steps, step) }
     }
 }
 
@@ -159,6 +165,6 @@ proof fn crossing_off_leaves_the_rest(
   left: [[Outcome]],
 ) {
   require is_left(session, strength, runs, before),
-    left == before.filter(each => not has_outcomes(run, each))
+    left == before.filter(each => not has_tried(run, each))
   claim is_left(session, strength, runs + [run], left)
 }

@@ -19,6 +19,36 @@ test "the picks are the model's, after any done runs" (seed: u64) {
   expect picked(world, strength, done) == world.cover(strength, done).map(model.names)
 }
 
+test "the picks are the model's, after runs that stop anywhere" (seed: u64) {
+  var rng = random.new(seed), done = List<List<Int>>()
+  world = World(seed)
+  strength = world.draw_strength(seed)
+  for _ in 0..1 + rng.below(4) {
+    whole = world.any_schedule(edit rng)
+    done.push(whole[..rng.below(whole.size + 1)])
+  }
+
+  expect picked(world, strength, done) == world.cover(strength, done).map(model.names)
+}
+
+fn picks_after(file: Str, run: Str) -> Text {
+  session = session_file.parse(file)
+  picks(session, 1, [log_file.parse(session, run).steps])
+    .map(pick => session.names(pick).join(" "))
+    .join("; ")
+}
+
+test "a short run only covers the races in which it took both steps" {
+  three = "user p: a\nuser q: b\nuser r: c"
+  expect picks_after(three, each("", "a", "c")) == "a b c; c b a"
+  expect picks_after(three, "a b") == "b a c; c a b"
+  expect picks_after(three, "a b c") == "c b a"
+}
+
+test "with no races, even a run of no steps leaves nothing to pick" {
+  expect picks_after("user p: a b", each("", "a", "a b")) == ""
+}
+
 test "a cover leaves nothing to pick, and any beginning of it leaves the rest" (seed: u64) {
   var rng = random.new(seed)
   session = session_file.parse(World.draw(edit rng, 8 + rng.below(5)).file())

@@ -277,6 +277,7 @@ pub fn World.cover(self, strength: Int, done: [List<Int>]) -> List<List<Int>> {
   picks
 }
 
-fn has_outcomes(schedule: [Int], outcomes: [(Int, Int)]) -> Bool {
-  outcomes.all(((a, b)) => place(schedule, a) < place(schedule, b))
+// A run that stopped early lacks the outcomes of the steps that it didn't take.
+fn has_outcomes(run: [Int], outcomes: [(Int, Int)]) -> Bool {
+  outcomes.all(((a, b)) => run.find(a) is some(i) and run.find(b) is some(j) and i < j)
 }
