@@ -1,5 +1,5 @@
-// Reads a log: the names of steps, in the order that they happened. A file of runs has a whole log
-// on each line.
+// Reads a log: the names of steps, in the order that they happened. A file of runs has a log on
+// each line.
 import ./lines { Line, Mistake }
 import ./session { Session, Step, Violation }
 
@@ -50,15 +50,20 @@ pub fn parse(session: Session, file: Str) -> StepLog {
   log
 }
 
-// Returns the run on each line. Fails at the first line that isn't a legal schedule.
-pub fn parse_runs(session: Session, file: Str) -> List<List<Step>> {
-  proved require session.senders_exist()
+pub spec fn can_be_logged(session: Session, steps: [Step], may_stop_early: Bool) -> Bool {
+  if may_stop_early { session.can_begin(steps) } else { session.is_legal(steps) }
+}
+
+// Returns the run on each line. Fails at the first line that isn't a legal schedule, or if runs may
+// stop early, at the first that no legal schedule begins with.
+pub fn parse_runs(session: Session, file: Str, may_stop_early: Bool) -> List<List<Step>> {
+  proved require session.has_schedule(), session.senders_exist()
 
   // Each line's run is its words, with none dropped or moved.
   spec written = lines.split(file)
   claim if succeeds {
     result.size == written.size and every at, run in result {
-      session.is_legal(run)
+      can_be_logged(session, run, may_stop_early)
         and are_named(session, run, unlabeled(written[at].text.bytes).word_list())
     }
   }
@@ -70,15 +75,17 @@ pub fn parse_runs(session: Session, file: Str) -> List<List<Step>> {
   var runs = List<List<Step>>()
   for index, line in lines.split(file) {
     invariant runs.size == index and every at, run in runs {
-      session.is_legal(run)
+      can_be_logged(session, run, may_stop_early)
         and are_named(session, run, unlabeled(written[at].text.bytes).word_list())
     }
 
     var log = StepLog { steps: [], line_numbers: [] }
     log.add_words(proof_only(session), known, line, without_label(line.text))
     progress = session.replay(log.steps) catch violation { fail log.explain(session, violation) }
-    if not session.is_finished(progress) {
-      fail line.mistake("the run stops after {log.steps.size} of {session.step_count()} steps")
+    if not may_stop_early and not session.is_finished(progress) {
+      fail line.mistake(
+        "the run stops after {log.steps.size} of {session.step_count()} steps (see --partial)"
+      )
     }
 
     runs.push(log.steps)

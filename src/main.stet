@@ -8,7 +8,7 @@ import ./classes {
 }
 import ./cover { is_cover }
 import ./lines { Mistake }
-import ./log_file
+import ./log_file { can_be_logged }
 import ./order { Outcome }
 import ./races
 import ./schedules { count_schedules }
@@ -50,8 +50,9 @@ data Logged {
 data Covering {
   strength: Strength = "2",  // how many outcomes of races to try together
   done: cli.FileOrDash?,     // runs that were already tested, one on each line
+  partial: Bool,             // accept done runs that stop early, and count them as far as they got
   no_numbers: Bool,          // leave out the numbers, which a wide session may be too slow to get
-}
+} where not partial or done is not none, "--partial needs --done"
 
 type Strength = Digits where it.bytes.any(byte => byte != '0'), "must be at least 1"
 
@@ -196,10 +197,6 @@ fn list(classes: Classes, part: Part) {
   print(page)
 }
 
-spec fn can_be_logged(session: Session, steps: [Step], options: Logged) -> Bool {
-  if options.partial { session.can_begin(steps) } else { session.is_legal(steps) }
-}
-
 spec fn is_logged_class(session: Session, steps: [Step], options: Logged, number: Int) -> Bool {
   if options.partial {
     is_class_of(session, steps, number)
@@ -210,7 +207,7 @@ spec fn is_logged_class(session: Session, steps: [Step], options: Logged, number
 
 // Returns a class that fits the logged steps, and warns if it isn't the only one.
 fn logged_class(classes: Classes, steps: [Step], options: Logged) -> Nat {
-  claim succeeds == can_be_logged(classes.session, steps, options)
+  claim succeeds == can_be_logged(classes.session, steps, options.partial)
   claim if succeeds {
     is_logged_class(classes.session, steps, options, result.value())
   }
@@ -230,8 +227,9 @@ fn logged_class(classes: Classes, steps: [Step], options: Logged) -> Nat {
 fn identify(take session: Session, file: cli.FileOrDash, options: Logged) {
   proved require session.senders_exist()
   claim if fails Refusal(_) {
-    io.printed() == ""
-      and every log_file.parse(_, _) returned log { not can_be_logged(session, log.steps, options) }
+    io.printed() == "" and every log_file.parse(_, _) returned log {
+      not can_be_logged(session, log.steps, options.partial)
+    }
   }
 
   claim if succeeds {
@@ -285,15 +283,17 @@ fn race_text(session: Session, race: Outcome) -> Text {
   "{session.info(race.first).name} {session.info(race.second).name}\n"
 }
 
-fn read_runs(session: Session, done: cli.FileOrDash?) -> List<List<Step>> {
-  proved require session.senders_exist()
+fn read_runs(session: Session, options: Covering) -> List<List<Step>> {
+  proved require session.has_schedule(), session.senders_exist()
   claim if succeeds {
-    every run in result { session.is_legal(run) }
+    every run in result { can_be_logged(session, run, options.partial) }
   }
 
-  file = done else return []
+  file = options.done else return []
   text = read_log_text(file)
-  log_file.parse_runs(session, text) catch mistake { fail refusal(file.text(), mistake) }
+  log_file.parse_runs(session, text, options.partial) catch mistake {
+    fail refusal(file.text(), mistake)
+  }
 }
 
 spec fn names_line(session: Session, steps: [Step]) -> [u8] {
@@ -334,7 +334,7 @@ fn print_cover(take session: Session, options: Covering, part: Part) {
 
   // A strength that's too large for an Int is above the number of races, as the largest Int is.
   strength = options.strength.to_int() else Int.max_value()
-  picks = cover.picks(session, strength, read_runs(session, options.done))
+  picks = cover.picks(session, strength, read_runs(session, options))
   prove strength == asked
   share = shares.share_of(picks, part.machine else 1, part.machines else 1)
   if share.is_empty() { return }  // There's no need to count the classes.

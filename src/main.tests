@@ -25,6 +25,20 @@ const pair = """
   independent ann to-ann | bob to-bob
   """
 
+const saving = """
+  user ann: a1 a2 a-saves
+  user bob: b1 b2 b-saves
+  user to-bob: a1@bob a2@bob
+  user to-ann: b1@ann b2@ann
+  message a1 -> a1@bob
+  message a2 -> a2@bob
+  message b1 -> b1@ann
+  message b2 -> b2@ann
+  message b2@ann -> a-saves
+  message a2@bob -> b-saves
+  independent ann to-ann | bob to-bob
+  """
+
 // Runs a test's commands on a machine that starts with these files.
 fn with_tool(scene: fn()) {
   files: List<(Str, [u8])> = [
@@ -32,6 +46,7 @@ fn with_tool(scene: fn()) {
     ("typists", two_typists),
     ("three", three),
     ("pair", pair),
+    ("saving", saving),
     ("calm", "user ann: a1 a2\nuser bob: b1 b2\nmessage b1 -> a1\nindependent ann | b2\n"),
     ("typo", "user ann: a1\nmessage a1 -> b1\n"),
     ("empty", ""),
@@ -285,9 +300,9 @@ test "a cover's own lines leave nothing to print, and no runs leave it all" with
 }
 
 table BadRuns | text: Str                     | complaint: Str {
-  short       | "a1 a2 b1 got\n\nb1 a1\nb1\n" | "3: the run stops after 2 of 4 steps"
-  split       | "a1 a2\nb1 got"               | "1: the run stops after 2 of 4 steps"
-  label       | "# run 7\n7:"                 | "2: the run stops after 0 of 4 steps"
+  short       | "a1 a2 b1 got\n\nb1 a1\nb1\n" | "3: the run stops after 2 of 4 steps (see --partial)"
+  split       | "a1 a2\nb1 got"               | "1: the run stops after 2 of 4 steps (see --partial)"
+  label       | "# run 7\n7:"                 | "2: the run stops after 0 of 4 steps (see --partial)"
   unknown     | "a1 a2 b1 got\n2: a1 a3"      | "2: no step is named 'a3'"
   repeated    | "a1 a2 b1 got a1"             | "1: 'a1' happens twice"
   reordered   | "a2 a1 b1 got\nnonsense"      | "1: 'a2' comes before its user's earlier step 'a1'"
@@ -307,7 +322,7 @@ test "the first done run that isn't a legal schedule is refused, with its line" 
 test "a bad done run is refused even after every combination is covered" with scenarios {
   with_tool(() => {
     expect run_command("cover three --strength 1 --done -", input: "a b c\nc b a\nc a\n")
-      == refused("-:3: the run stops after 2 of 3 steps")
+      == refused("-:3: the run stops after 2 of 3 steps (see --partial)")
   })
 }
 
@@ -330,5 +345,111 @@ test "a machine's share is of the lines that the done runs leave" with scenarios
   with_tool(() => {
     command = "cover three --strength 5 --done - --machine 2 --machines 2"
     expect run_command(command, input: "b a c\n") == printed("5: c a b\n4: b c a\n6: c b a\n")
+  })
+}
+
+test "short and whole done runs may be mixed, but only with --partial" with scenarios {
+  done = """
+    # Last night
+    b1 a1 a1@bob a2 b2 b1@ann a2@bob b2@ann # crashed
+
+    1: a1 a2 b1 b2 a1@bob a2@bob b-saves b1@ann b2@ann a-saves
+    """
+
+  with_tool(() => {
+    scenarios.write_file("done.txt", done)
+    expect run_command("cover saving --done done.txt --partial") == printed_lines([
+      "6: a1 a2 a1@bob a2@bob b1 b2 b-saves b1@ann b2@ann a-saves",
+      "8: a1 b1 b2 a1@bob b1@ann b2@ann a2 a-saves a2@bob b-saves",
+      "19: b1 b1@ann a1 a2 a1@bob a2@bob b2 b-saves b2@ann a-saves",
+      "17: b1 b2 b1@ann b2@ann a1 a2 a-saves a1@bob a2@bob b-saves",
+      "13: a1 a1@bob b1 b2 b1@ann b2@ann a2 a-saves a2@bob b-saves",
+    ])
+
+    expect run_command("cover saving --done done.txt")
+      == refused("done.txt:2: the run stops after 8 of 10 steps (see --partial)")
+  })
+}
+
+test "--partial works with cover's other options" with scenarios {
+  command = "cover saving --done - --partial"
+  with_tool(() => {
+    labeled = "6: a1 a2 a1@bob a2@bob b1 b2 b1@ann b2@ann a-saves\n"
+    expect run_command("{command} --strength 1 --no-numbers", input: labeled)
+      == printed("b1 b2 b1@ann b2@ann a1 a2 a-saves a1@bob a2@bob b-saves\n")
+
+    short = "b1 a1 a1@bob a2 b2 b1@ann a2@bob b2@ann b-saves\n"
+    share = run_command("{command} --strength 3 --machine 2 --machines 3", input: short)
+    expect share == printed_lines([
+      "13: a1 a1@bob b1 b2 b1@ann b2@ann a2 a-saves a2@bob b-saves",
+      "15: b1 b2 b1@ann a1 a2 a1@bob a2@bob b-saves b2@ann a-saves",
+      "19: b1 b1@ann a1 a2 a1@bob a2@bob b2 b-saves b2@ann a-saves",
+      "20: b1 b1@ann a1 a1@bob b2 b2@ann a2 a-saves a2@bob b-saves",
+    ])
+  })
+}
+
+test "runs that stop after their last race can leave nothing to print" with scenarios {
+  done = """
+    a1 a2 b1 b2 a1@bob a2@bob b1@ann b2@ann
+    a1 a2 a1@bob a2@bob b1 b2 b1@ann b2@ann
+    a1 b1 a1@bob b2 b1@ann b2@ann a2 a2@bob
+    b1 b1@ann a1 a2 a1@bob a2@bob b2 b2@ann
+    b1 b2 b1@ann b2@ann a1 a2 a1@bob a2@bob
+    a1 a1@bob b1 b2 b1@ann b2@ann a2 a2@bob
+    """
+
+  with_tool(() => {
+    scenarios.write_file("done.txt", done)
+    expect run_command("cover saving --done done.txt --partial") == printed("")
+  })
+}
+
+test "a short run isn't credited with the ending that identify gives it" with scenarios {
+  with_tool(() => {
+    expect run_command("identify three - --partial", input: "a").stdout == "1: a b c\n"
+    expect run_command("cover three --strength 1 --done - --partial", input: each("a", "7:"))
+      == printed("1: a b c\n6: c b a\n")
+  })
+}
+
+test "with --partial, the first line that no schedule begins with is refused" with scenarios {
+  short = "b1 a1 a1@bob a2 b2 b1@ann a2@bob b2@ann"
+  (rest, complaint) = each(
+    ("\na1 b1@ann\na2\n", "3: 'b1@ann' arrives before 'b1' has sent its message"),
+    ("b1 a1 a1@bob a2 b2 b1@ann a2@bob b2@ann a-sa", "2: no step is named 'a-sa'"),
+    ("4: a2\nnonsense", "2: 'a2' comes before its user's earlier step 'a1'"),
+    ("a1 a1", "2: 'a1' happens twice"),
+  )
+
+  with_tool(() => {
+    scenarios.write_file("done.txt", "{short}\n{rest}")
+    expect run_command("cover saving --done done.txt --partial") == refused("done.txt:{complaint}")
+  })
+}
+
+test "cover --partial accepts just the lines that identify --partial does" with scenarios {
+  line = each("", "3: ") + each("", "a1 ", "b1 ", "a1 b1 a2 ") + each("", "a2", "got", "go", "3:")
+  with_tool(() => {
+    expect run_command("cover small --done - --partial", input: line).exit_code
+      == run_command("identify small - --partial", input: line).exit_code
+  })
+}
+
+test "--partial changes nothing for a file of whole runs" with scenarios {
+  command = "cover pair --done - --strength {each(1..4)}"
+  with_tool(() => {
+    done = run_command("list pair --machine {each(1..4)} --machines 3").stdout
+    expect run_command("{command} --partial", input: done)
+      == printed(run_command(command, input: done).stdout)
+  })
+}
+
+test "cover's --partial is in its help, and needs --done" with scenarios {
+  with_tool(() => {
+    expect run_command("cover --help").stdout.contains("--partial")
+    outcome = run_command("cover saving --partial")
+    expect outcome.exit_code == 2 and outcome.stdout == ""
+    expect outcome.stderr.contains("--partial needs --done")
   })
 }
