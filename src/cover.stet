@@ -6,6 +6,7 @@
 import ./classes { first_of_class_represents_it, is_representative }
 import ./combinations { Combination, Outcomes, is_combination, is_group }
 import ./order { Order, Outcome, has_outcome, has_outcomes, is_dependent, place }
+import ./races
 import ./session { Session, Step }
 
 // The run took both steps of each outcome, in that order. It may have stopped before some others.
@@ -59,13 +60,17 @@ pub fn picks(session: Session, strength: Int, done: [List<Step>]) -> List<List<S
   claim terminates
 
   var left = combinations.all(session, strength)
-  for at, run in done {
-    invariant is_left(session, strength, done[..at], left)
+  step_count = session.step_count()
+  whole = done.filter(run => run.size == step_count)
+  for at, run in whole {
+    invariant is_left(session, strength, whole[..at], left)
 
     spec before = left
     cross_off(edit left, session, run)
-    proof crossing_off_leaves_the_rest(session, strength, done[..at], run, before, left)
+    proof crossing_off_leaves_the_rest(session, strength, whole[..at], run, before, left)
   }
+
+  cross_off_short(edit left, session, done.filter(run => run.size != step_count))
 
   base = Order(session)
   var picked = List<List<Step>>()
@@ -120,6 +125,34 @@ fn cross_off(edit left: List<Combination>, session: Session, run: [Step]) {
 
   places = places_in(session, run)
   left.retain(combination => not is_in(session, run, places, combination))
+}
+
+// Removes the combinations that any of the runs has tried. Short runs leave nearly all of them, so
+// going through the list once for each run would be slow.
+fn cross_off_short(edit left: List<Combination>, session: Session, runs: [List<Step>]) {
+  if runs.is_empty() or left.is_empty() { return }
+  index = RunIndex(session, runs)
+  left.retain(combination => not index.covers(session, runs, combination))
+}
+
+// For a list of runs: where each step is in each run, and which runs have each outcome.
+type RunIndex { places: List<List<List<Int>>>, runs_with: Map<Outcome, List<Int>> }
+
+fn RunIndex.new(session: Session, runs: [List<Step>]) -> RunIndex {
+  places = runs.map(run => places_in(session, run))
+  all = List.filled_by(runs.size, at => at)
+  var runs_with = Map<Outcome, List<Int>>()
+  for outcome in races.outcomes(session) {
+    runs_with[outcome] = all.filter(at => is_in(session, runs[at], places[at], [outcome]))
+  }
+
+  RunIndex { places, runs_with }
+}
+
+// Only looks at the runs that have the rarest of the outcomes.
+fn RunIndex.covers(self, session: Session, runs: [List<Step>], outcomes: [Outcome]) -> Bool {
+  rarest = outcomes.min_by(outcome => @runs_with[outcome].size) else return not runs.is_empty()
+  @runs_with[rarest].any(at => is_in(session, runs[at], @places[at], outcomes))
 }
 
 fn is_in(session: Session, run: [Step], places: [List<Int>], outcomes: [Outcome]) -> Bool {

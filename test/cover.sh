@@ -52,3 +52,16 @@ done | diff - bare
 # With nothing to print, it doesn't try to number the classes.
 timeout 20 "$PROGRAM" cover six --done bare > lines
 [ ! -s lines ]
+
+# Runs that stopped after one step have tried no race.
+cut -d' ' -f1 bare > short
+timeout 20 "$PROGRAM" cover six --no-numbers --done short --partial | diff - bare
+
+# Many short runs are quick, though they leave most combinations. The lines then cover the rest.
+cut -d' ' -f-20 bare > short
+for _ in $(seq 500); do cat short; done > many
+timeout 20 "$PROGRAM" cover six --no-numbers --done many --partial > rest
+[ -s rest ]
+"$PROGRAM" cover six --no-numbers --done short --partial | diff - rest
+cat short rest | timeout 20 "$PROGRAM" cover six --done - --partial > lines
+[ ! -s lines ]

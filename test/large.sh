@@ -62,6 +62,11 @@ printf 'a500 b\na70000 b\n' | diff - out
 "$PROGRAM" cover long > out
 "$PROGRAM" list long | diff - out
 
+# A run of the second class only covers it once it has reached the last step that races.
+echo $(head -n 70000 log) | "$PROGRAM" cover long --done - --partial | diff - out
+echo $(head -n 70001 log) | "$PROGRAM" cover long --done - --partial > out
+"$PROGRAM" show long 1 3 | diff - out
+
 # Two users race once in each of 18,000 rounds, so the count is 2^18000, which has 5,419 digits.
 awk 'BEGIN {
   n = 18000
