@@ -6,7 +6,7 @@
 import ./classes { first_of_class_represents_it, is_representative }
 import ./combinations { Combination, Outcomes, is_combination, is_group }
 import ./order { Order, Outcome, has_outcome, has_outcomes, is_dependent, place }
-import ./races
+import ./races { is_outcome }
 import ./session { Session, Step }
 
 // The run took both steps of each outcome, in that order. It may have stopped before some others.
@@ -130,6 +130,16 @@ fn cross_off(edit left: List<Combination>, session: Session, run: [Step]) {
 // Removes the combinations that any of the runs has tried. Short runs leave nearly all of them, so
 // going through the list once for each run would be slow.
 fn cross_off_short(edit left: List<Combination>, session: Session, runs: [List<Step>]) {
+  proved require session.has_schedule(), session.senders_exist()
+  proved require every run in runs { session.can_begin(run) }
+  proved require every each in left {
+    every outcome in each { is_outcome(session, outcome) }
+  }
+
+  claim left == (old left).filter(each => not is_covered(runs, each))
+  claim never panics
+  claim terminates
+
   if runs.is_empty() or left.is_empty() { return }
   index = RunIndex(session, runs)
   left.retain(combination => not index.covers(session, runs, combination))
@@ -138,19 +148,68 @@ fn cross_off_short(edit left: List<Combination>, session: Session, runs: [List<S
 // For a list of runs: where each step is in each run, and which runs have each outcome.
 type RunIndex { places: List<List<List<Int>>>, runs_with: Map<Outcome, List<Int>> }
 
+spec fn RunIndex.is_for(self, session: Session, runs: [[Step]]) -> Bool {
+  @places.size == runs.size
+    and (every at, run in runs { are_places(session, run, @places[at]) })
+    and (every outcome: Outcome {
+      if is_outcome(session, outcome) { @runs_with.has(outcome) }
+    })
+    and every outcome, listed in @runs_with { are_runs_with(runs, outcome, listed) }
+}
+
+spec fn are_runs_with(runs: [[Step]], outcome: Outcome, listed: [Int]) -> Bool {
+  every at: Int {
+    listed.has(at) == (0 <= at < runs.size and has_tried(runs[at], [outcome]))
+  }
+}
+
 fn RunIndex.new(session: Session, runs: [List<Step>]) -> RunIndex {
+  proved require session.has_schedule(), session.senders_exist()
+  proved require every run in runs { session.can_begin(run) }
+  claim result.is_for(session, runs)
+  claim never panics
+  claim terminates
+
   places = runs.map(run => places_in(session, run))
-  all = List.filled_by(runs.size, at => at)
   var runs_with = Map<Outcome, List<Int>>()
   for outcome in races.outcomes(session) {
-    runs_with[outcome] = all.filter(at => is_in(session, runs[at], places[at], [outcome]))
+    runs_with[outcome] = find_runs_with(session, runs, places, outcome)
   }
 
   RunIndex { places, runs_with }
 }
 
+fn find_runs_with(
+  session: Session,
+  runs: [List<Step>],
+  places: [List<List<Int>>],
+  outcome: Outcome,
+) -> List<Int> {
+  proved require is_dependent(session, outcome), places.size == runs.size
+  proved require every at, run in runs { are_places(session, run, places[at]) }
+  claim are_runs_with(runs, outcome, result)
+  claim never panics
+  claim terminates
+
+  var found = List<Int>()
+  for at, run in runs {
+    invariant every each: Int {
+      found.has(each) == (0 <= each < at and has_tried(runs[each], [outcome]))
+    }
+
+    if is_in(session, run, places[at], [outcome]) { found.push(at) }
+  }
+
+  found
+}
+
 // Only looks at the runs that have the rarest of the outcomes.
 fn RunIndex.covers(self, session: Session, runs: [List<Step>], outcomes: [Outcome]) -> Bool {
+  proved require @is_for(session, runs), every outcome in outcomes { is_outcome(session, outcome) }
+  claim result == is_covered(runs, outcomes)
+  claim never panics
+  claim terminates
+
   rarest = outcomes.min_by(outcome => @runs_with[outcome].size) else return not runs.is_empty()
   @runs_with[rarest].any(at => is_in(session, runs[at], @places[at], outcomes))
 }
@@ -176,7 +235,17 @@ fn places_in(session: Session, run: [Step]) -> List<List<Int>> {
   claim terminates
 
   var places = session.lanes.map(lane => List.filled(lane.size, run.size))
-  for at, step in run { places[step.lane][step.position] = at }
+  prove run.all_distinct(step => step) and every step in run { session.has_step(step) }
+  for at, step in run {
+    invariant every each: Step {
+      if session.has_step(each) {
+        places[each.lane][each.position]
+          == if place(run, each) < at { place(run, each) } else { run.size }
+      }
+    }
+
+    places[step.lane][step.position] = at
+  }
 
   places
 }

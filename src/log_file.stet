@@ -1,7 +1,7 @@
 // Reads a log: the names of steps, in the order that they happened. A file of runs has a log on
 // each line.
 import ./lines { Line, Mistake }
-import ./session { Session, Step, Violation }
+import ./session { Session, Step, Violation, runs_can_begin }
 
 // `line_numbers` says where each of the steps is in the file.
 pub type StepLog { pub readonly steps: List<Step>, line_numbers: List<Int> }
@@ -88,6 +88,7 @@ pub fn parse_runs(session: Session, file: Str, may_stop_early: Bool) -> List<Lis
       )
     }
 
+    proof runs_can_begin(session, log.steps)
     runs.push(log.steps)
   }
 

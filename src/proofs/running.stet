@@ -97,6 +97,40 @@ pub proof fn beginnings_can_run(session: Session, beginning: [Step]) {
   }
 }
 
+// The converse: in a session that can finish, whatever can run can be finished.
+pub proof fn runs_can_begin(session: Session, run: [Step]) {
+  require session.has_schedule(), session.can_run(session.zeros(), run)
+  claim session.can_begin(run)
+
+  prove every whole: Schedule {
+    if session.is_legal(whole.steps) { session.can_begin(run) }
+  } by {
+    rest = without(whole.steps, run)
+    legal_means_completes(session, whole.steps)
+    run_can_go_first(session, session.zeros(), whole.steps, run)
+    runs_in_turn(session, session.zeros(), run, rest)
+    legal_means_completes(session, run + rest)
+    prove session.continues(run, Schedule { steps: run + rest }.steps)
+  }
+}
+
+spec fn without(steps: [Step], run: [Step]) -> [Step] {
+  decreases run.size
+
+  if run.size == 0 { steps } else { without(removed(steps, run[0]), run[1..]) }
+}
+
+proof fn run_can_go_first(session: Session, progress: [Int], rest: [Step], run: [Step]) {
+  require session.completes(progress, rest), session.can_run(progress, run)
+  claim session.completes(progress_after(progress, run), without(rest, run))
+  decreases run.size
+
+  if run.size > 0 {
+    ready_step_can_go_first(session, progress, rest, run[0])
+    run_can_go_first(session, advanced(progress, run[0]), removed(rest, run[0]), run[1..])
+  }
+}
+
 pub spec fn steps_left(session: Session, progress: [Int]) -> Int {
   claim result >= 0
 
