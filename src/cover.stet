@@ -16,6 +16,20 @@ spec fn has_tried(run: [Step], outcomes: [Outcome]) -> Bool {
   }
 }
 
+// A run is never credited with an outcome that could still have gone the other way, and a whole one
+// is credited with all that it has.
+pub proof fn only_what_happened_counts(
+  session: Session,
+  run: [Step],
+  whole: [Step],
+  outcomes: [Outcome],
+) {
+  require session.continues(run, whole),
+    every outcome in outcomes { is_dependent(session, outcome) }
+  claim if has_tried(run, outcomes) { has_outcomes(whole, outcomes) }
+  claim has_tried(whole, outcomes) == has_outcomes(whole, outcomes)
+}
+
 spec fn is_covered(runs: [[Step]], outcomes: [Outcome]) -> Bool {
   any run in runs { has_tried(run, outcomes) }
 }

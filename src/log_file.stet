@@ -1,7 +1,7 @@
 // Reads a log: the names of steps, in the order that they happened. A file of runs has a log on
 // each line.
 import ./lines { Line, Mistake }
-import ./session { Session, Step, Violation, runs_can_begin }
+import ./session { Schedule, Session, Step, Violation, beginnings_can_run, runs_can_begin }
 
 // `line_numbers` says where each of the steps is in the file.
 pub type StepLog { pub readonly steps: List<Step>, line_numbers: List<Int> }
@@ -54,13 +54,23 @@ pub spec fn can_be_logged(session: Session, steps: [Step], may_stop_early: Bool)
   if may_stop_early { session.can_begin(steps) } else { session.is_legal(steps) }
 }
 
+// After any label, the line's words name steps that could have been logged in that order.
+spec fn is_run(session: Session, text: [u8], may_stop_early: Bool) -> Bool {
+  opaque
+  any run: Schedule {
+    are_named(session, run.steps, unlabeled(text).word_list())
+      and can_be_logged(session, run.steps, may_stop_early)
+  }
+}
+
 // Returns the run on each line. Fails at the first line that isn't a legal schedule, or if runs may
 // stop early, at the first that no legal schedule begins with.
 pub fn parse_runs(session: Session, file: Str, may_stop_early: Bool) -> List<List<Step>> {
-  proved require session.has_schedule(), session.senders_exist()
+  proved require session.has_schedule(), session.senders_exist(), session.has_distinct_names()
+  spec written = lines.split(file)
+  claim succeeds == every line in written { is_run(session, line.text.bytes, may_stop_early) }
 
   // Each line's run is its words, with none dropped or moved.
-  spec written = lines.split(file)
   claim if succeeds {
     result.size == written.size and every at, run in result {
       can_be_logged(session, run, may_stop_early)
@@ -79,20 +89,59 @@ pub fn parse_runs(session: Session, file: Str, may_stop_early: Bool) -> List<Lis
         and are_named(session, run, unlabeled(written[at].text.bytes).word_list())
     }
 
-    var log = StepLog { steps: [], line_numbers: [] }
-    log.add_words(proof_only(session), known, line, without_label(line.text))
-    progress = session.replay(log.steps) catch violation { fail log.explain(session, violation) }
-    if not may_stop_early and not session.is_finished(progress) {
-      fail line.mistake(
-        "the run stops after {log.steps.size} of {session.step_count()} steps (see --partial)"
-      )
-    }
-
-    proof runs_can_begin(session, log.steps)
-    runs.push(log.steps)
+    runs.push(parse_run(session, known, line, may_stop_early))
   }
 
   runs
+}
+
+// A file of whole runs is read the same way whether or not runs may stop early.
+pub proof fn whole_runs_are_read_alike(session: Session, file: Str) {
+  require session.has_schedule(), session.senders_exist(), session.has_distinct_names()
+  require every line in lines.split(file) { is_run(session, line.text.bytes, false) }
+  claim parse_runs(session, file, true) == parse_runs(session, file, false)
+}
+
+fn parse_run(
+  session: Session,
+  known: Map<Text, Step>,
+  line: Line,
+  may_stop_early: Bool,
+) -> List<Step> {
+  proved require session.has_schedule(), session.senders_exist(), session.has_distinct_names()
+  proved require is_every_name(session, known)
+  claim succeeds == is_run(session, line.text.bytes, may_stop_early)
+  claim if succeeds {
+    can_be_logged(session, result, may_stop_early)
+      and are_named(session, result, unlabeled(line.text.bytes).word_list())
+  }
+
+  claim never panics
+  claim terminates
+
+  var log = StepLog { steps: [], line_numbers: [] }
+  log.add_words(proof_only(session), known, line, without_label(line.text))
+  proof named_steps_decide(session, log.steps, line.text.bytes, may_stop_early)
+  proof beginnings_can_run(session, log.steps)
+  progress = session.replay(log.steps) catch violation { fail log.explain(session, violation) }
+  if not may_stop_early and not session.is_finished(progress) {
+    fail line.mistake(
+      "the run stops after {log.steps.size} of {session.step_count()} steps (see --partial)"
+    )
+  }
+
+  proof runs_can_begin(session, log.steps)
+  log.steps
+}
+
+// No two steps share a name, so a line's words can only be read one way.
+proof fn named_steps_decide(session: Session, steps: [Step], text: [u8], may_stop_early: Bool) {
+  require session.has_distinct_names(), are_named(session, steps, unlabeled(text).word_list())
+  claim is_run(session, text, may_stop_early) == can_be_logged(session, steps, may_stop_early)
+
+  prove every run: Schedule {
+    if are_named(session, run.steps, unlabeled(text).word_list()) { run.steps == steps }
+  }
 }
 
 // Adds the steps that are named in some text from this line.
@@ -103,7 +152,11 @@ fn StepLog.add_words(
   line: Line,
   text: Str,
 ) {
-  proved require every name, step in known { session.name_of(step) == name.bytes }
+  proved require is_every_name(session, known)
+  claim if fails {
+    every run: Schedule { not are_named(session, run.steps, text.bytes.word_list()) }
+  }
+
   claim if succeeds {
     (old @steps).is_prefix_of(@steps)
       and are_named(session, @steps[old @steps.size..], text.bytes.word_list())
@@ -116,8 +169,15 @@ fn StepLog.add_words(
   }
 }
 
+spec fn is_every_name(session: Session, known: Map<Text, Step>) -> Bool {
+  (every name, step in known { session.name_of(step) == name.bytes })
+    and every infos in session.lanes {
+      every info in infos { known.has(info.name) }
+    }
+}
+
 fn steps_by_name(session: Session) -> Map<Text, Step> {
-  claim every name, step in result { session.name_of(step) == name.bytes }
+  claim is_every_name(session, result)
 
   var known = Map<Text, Step>()
   for lane, infos in session.lanes {

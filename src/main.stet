@@ -284,7 +284,7 @@ fn race_text(session: Session, race: Outcome) -> Text {
 }
 
 fn read_runs(session: Session, options: Covering) -> List<List<Step>> {
-  proved require session.has_schedule(), session.senders_exist()
+  proved require session.has_schedule(), session.senders_exist(), session.has_distinct_names()
   claim if succeeds {
     every run in result { can_be_logged(session, run, options.partial) }
   }
@@ -315,7 +315,7 @@ spec fn cover_listing(session: Session, picks: [[Step]], no_numbers: Bool) -> [u
 }
 
 fn print_cover(take session: Session, options: Covering, part: Part) {
-  proved require session.has_schedule(), session.senders_exist()
+  proved require session.has_schedule(), session.senders_exist(), session.has_distinct_names()
   spec asked = min(value_of_digits(options.strength, 10), Int.max_value())
   claim if fails Refusal(_) { io.printed() == "" }
   claim if succeeds {
