@@ -207,10 +207,6 @@ fn find_runs_with(
 
   var found = List<Int>()
   for at, run in runs {
-    invariant every each: Int {
-      found.has(each) == (0 <= each < at and has_tried(runs[each], [outcome]))
-    }
-
     if is_in(session, run, places[at], [outcome]) { found.push(at) }
   }
 
@@ -249,7 +245,6 @@ fn places_in(session: Session, run: [Step]) -> List<List<Int>> {
   claim terminates
 
   var places = session.lanes.map(lane => List.filled(lane.size, run.size))
-  prove run.all_distinct(step => step) and every step in run { session.has_step(step) }
   for at, step in run {
     invariant every each: Step {
       if session.has_step(each) {

@@ -138,10 +138,6 @@ fn parse_run(
 proof fn named_steps_decide(session: Session, steps: [Step], text: [u8], may_stop_early: Bool) {
   require session.has_distinct_names(), are_named(session, steps, unlabeled(text).word_list())
   claim is_run(session, text, may_stop_early) == can_be_logged(session, steps, may_stop_early)
-
-  prove every run: Schedule {
-    if are_named(session, run.steps, unlabeled(text).word_list()) { run.steps == steps }
-  }
 }
 
 // Adds the steps that are named in some text from this line.

@@ -106,11 +106,9 @@ pub proof fn runs_can_begin(session: Session, run: [Step]) {
     if session.is_legal(whole.steps) { session.can_begin(run) }
   } by {
     rest = without(whole.steps, run)
-    legal_means_completes(session, whole.steps)
     run_can_go_first(session, session.zeros(), whole.steps, run)
     runs_in_turn(session, session.zeros(), run, rest)
     legal_means_completes(session, run + rest)
-    prove session.continues(run, Schedule { steps: run + rest }.steps)
   }
 }
 
