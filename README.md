@@ -80,9 +80,14 @@ cover, by the rule in [NOTES.md](NOTES.md), and it isn't always the smallest one
 | Option | What it does |
 |-|-|
 | `--strength K` | Sets K, which is 2 if it isn't given. |
-| `--done FILE` | Gives runs that were already tested, one whole log on each line, so that only what they miss is covered. A line may begin with a label such as `7:`, and `-` is standard input. The first line that isn't a legal schedule is refused. |
+| `--done FILE` | Gives runs that were already tested, one log on each line, so that only what they miss is covered. A line may begin with a label such as `7:`, and `-` is standard input. Without `--partial`, the first line that isn't a whole legal schedule is refused. |
+| `--partial` | Lets the runs in `--done`, which it needs, stop early. The first line that no legal schedule begins with is still refused. |
 | `--machine M --machines N` | Prints only that machine's run of the lines. Give every machine the same strength and done runs. |
 | `--no-numbers` | Leaves out the numbers. Use it for a session that's too wide to count. |
+
+A run that stopped early only counts as far as it got: it has an outcome if it took both steps, in
+that order. The rest is still to be covered. Don't paste the line from `identify --partial` in its
+place, since that line's ending never ran, and would count as tested.
 
 ## Size
 
@@ -116,8 +121,11 @@ does. For the same kind of session:
 
 `cover` keeps every combination in memory, so a higher strength soon costs too much, even with few
 classes: 36 races take 18 s and 1.1 GB at strength 5. It goes through those that are left for each
-line and each done run. If the strength is at least the number of races, every class is needed, and
-`list` is much quicker.
+line and each whole done run. If the strength is at least the number of races, every class is needed,
+and `list` is much quicker.
+
+`--partial` doesn't count the classes either. For six users with two edits at strength 2, 10,000
+random done runs take 0.1 s if they're whole, and 0.1 to 0.3 s if they all stop early.
 
 ## What's proved, and what's tested
 
@@ -163,12 +171,16 @@ These are proved for every session file and log.
 
 - `races` prints each race once, in order, and nothing else.
 - Every combination is in a class of the cover or in a done run. Each class of the cover has one that
-  no done run or earlier line has.
+  no done run or earlier line has. A run that stopped early only has the outcomes whose two steps it
+  took, and those are the same however it would have gone on.
 - Each line is a class's representative, and its number is the one that `identify` gives it.
 - `cover` prints its machine's run of the lines. The machines' runs, one after another, are the whole
   cover.
-- If a file of done runs is accepted, each of its lines is a legal schedule, and is read with no word
-  dropped or moved. If it's refused, nothing is printed.
+- Once a file of done runs has been read as text, it's accepted exactly when each of its lines is a
+  legal schedule, or with `--partial`, the beginning of one. Each is read with no word dropped or
+  moved. If the file is refused, nothing is printed.
+- A file that has only whole runs is read as the same runs with `--partial` as without it. The
+  picking isn't told of the option, but that the printed lines are the same is only tested.
 
 **Always an answer.** Once its command line has been read, no command panics. Parsing a file, finding
 a deadlock or the races, counting, picking a cover, and working out a representative, a share of the
