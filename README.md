@@ -164,33 +164,41 @@ These are proved for every session file and log.
 - Once a log has been read, `identify` accepts it exactly when it's a legal schedule, and prints its
   class.
 - With `--partial`, it accepts it exactly when some legal schedule begins that way. The class that it
-  prints has such a schedule. It counts the classes that fit exactly, but the warning that gives
+  prints has such a schedule. Its count of the classes that fit is exact, but the warning that gives
   that count is only tested.
 
 **Races and covers.**
 
 - `races` prints each race once, in order, and nothing else.
 - Every combination is in a class of the cover or in a done run. Each class of the cover has one that
-  no done run or earlier line has. A run that stopped early only has the outcomes whose two steps it
-  took, and those are the same however it would have gone on.
+  no done run or earlier line has.
 - Each line is a class's representative, and its number is the one that `identify` gives it.
-- `cover` prints its machine's run of the lines. The machines' runs, one after another, are the whole
-  cover.
-- Once a file of done runs has been read as text, it's accepted exactly when each of its lines is a
-  legal schedule, or with `--partial`, the beginning of one. Each is read with no word dropped or
-  moved. If the file is refused, nothing is printed.
-- A file that has only whole runs is read as the same runs with `--partial` as without it. The
-  picking isn't told of the option, but that the printed lines are the same is only tested.
+- `cover` prints its machine's share of the lines. If every machine has the same strength and done
+  runs, their shares, one after another, are the whole cover.
 
-**Always an answer.** Once its command line has been read, no command panics. Parsing a file, finding
-a deadlock or the races, counting, picking a cover, and working out a representative, a share of the
-numbers or a log's class all come to an end.
+**Done runs.**
+
+- A run that stopped early only counts for the races in which it took both steps. No way of going on
+  could have changed those outcomes.
+- If the file is refused, nothing is printed.
+
+The next three are proved for the code that parses the file's text. That `cover` gives it the whole
+file and `--partial`, and then uses just the runs that it returns, is only tested.
+
+- The file is accepted exactly when each of its runs is a legal schedule, or with `--partial`, the
+  beginning of one.
+- Each run's steps are its line's words, with none dropped or moved.
+- A file that has only whole runs is read the same with `--partial` as without it.
+
+**No panics or endless loops.** Once its command line has been read, no command panics. Parsing a
+file, finding a deadlock or the races, counting, picking a cover, and working out a representative, a
+share of the numbers or a log's class all come to an end.
 
 The proofs stop here:
 
 - They don't limit time or memory, and a wide session can run out of both. They also allow the
   library for big numbers to run out of stack, and they rely on the libraries' own claims.
-- What a command prints is proved for the runs in which no output is lost.
+- The rules about what's printed assume that the output can be written.
 - The program takes your word for which steps are independent.
 
 The rest is only tested:
@@ -200,10 +208,11 @@ The rest is only tested:
   name.
 - The command line, handing each command the right files, options and count, and the exit codes.
 - The words and line numbers of messages, including the warning that several classes fit a log.
-- That the search for classes keeps no dead ends, which is what makes few classes quick to number.
+- That the search for classes keeps no dead ends, which could far outnumber the classes.
 - That a representative is its class's first schedule, and that classes are numbered in that order.
 - That a cover's classes are the very ones that the rule for picking names, in that order.
 - That it's the first bad line of the done runs that's refused.
+- That `--partial` doesn't change the lines that `cover` prints, if all the done runs are whole.
 
 The tests draw session files with users' names, several sides and arrivals, shuffled lines and
 deadlocks. Up to 7 steps, they compare the answers with a model that lists every schedule and tries
