@@ -83,3 +83,75 @@ accepts any legal runs as the done ones. In a scratch copy, all 399 claims were 
 `cover` never let a run stop early, and when it parsed only the file's first 100 bytes. The committed
 program does neither. The other rules say no more than their claims, in any way that a user would
 notice.
+
+## 2027-01-09, a second look, at c86723a
+
+I found three more bugs: two of time and memory, and a count that's cut off in a warning. I found no
+wrong answer on standard output, and no panic. The code hasn't changed since the review above, so its
+bugs and questions are still open.
+
+### What I tried
+- About 21,000 random sessions of 9 to 140 steps, with up to 16 races. A model that I wrote, which
+  finds the classes by trying both orders of each race, agreed on `list`, `races`, `identify`, the
+  warning's count of classes that fit, and `cover`, at low and high strengths with whole and short
+  done runs. It also agreed on the line and step named for the first bad done run, with mixed line ends.
+- Every Unicode character, as a name and inside one, through `show` and back through `identify`.
+- The same session with its lines in other orders, several documents in one session, long chains of
+  messages and arrivals, and strengths at or above the number of races.
+- Odd file names and spellings of options, pipes that don't block, input that comes a byte at a time,
+  a limit on the output's size, signals, and four machines appending to one file.
+
+### Bugs, worst first
+Times are for `stet build`, on four cores. `everyone_edits` is the function in test/cover.sh.
+
+**1. Putting a session's lines in another order turns an instant count into minutes.**
+
+    { for d in $(seq 20); do echo "user ann$d: a$d"; echo "user bob$d: b$d"; done
+      echo independent $(seq 20 | sed 's/.*/ann& bob&/' | paste -sd'|'); } > paired
+    sort paired > sorted
+    edit-orders count paired
+    edit-orders count sorted
+
+These are 20 separate documents, each with two editors of one step. Both files are the same session,
+and README.md says "Lines may come in any order", so both should be counted in seconds at most.
+`paired` took under 0.01 s. `sorted` took **190 s and 1.9 GB** for the same answer. Listing all the
+Anns before the Bobs is enough, and `shares` is as slow. Seven independent copies of
+examples/two-typists.txt took under 0.01 s one after another, and had no answer after 240 s when
+sorted. README.md's own row for four users with two edits goes from 4 s and 0.4 GB to 16 s and 1.1 GB
+when sorted. README.md warns of wide sessions, but not that the order of the lines affects the time.
+
+**2. On a wide session, `identify` takes minutes and gigabytes without refusing a bad log.**
+
+    everyone_edits 'a b c d' 3 > four
+    echo a2 a1 > illegal
+    echo a1 a2 > short
+    edit-orders identify four illegal
+    edit-orders identify four short     # The user forgot --partial.
+
+Each should exit with 1 at once, saying which step couldn't have happened or pointing to `--partial`.
+Neither answer needs a class's number, and `cover four --done` refuses each file in under 0.01 s.
+`identify` had printed nothing for either when I stopped it at **120 s and over 8 GB**. This session
+is too wide to number a good log too, which README.md does warn of.
+
+**3. The warning from `identify --partial` cuts off a large count.**
+
+    { echo user ann: $(seq -f a%g 1700); echo user bob: $(seq -f b%g 1700); } > long
+    echo a1 | edit-orders identify long - --partial > /dev/null
+
+It should say how many classes fit, which is 3399 choose 1700, a number of 1,022 digits. README.md
+says "Numbers have no limit", and rule 8 in NOTES.md says that this count is exact. It printed only
+the first 1,000 digits, in quotes and with three dots:
+
+    edit-orders: "2173321275…628815..." classes fit this log, and this is only one of them
+
+So the count's size is lost. A count of 65 to 1,000 digits is whole, but is in quotes, which a shorter
+one isn't. `count` prints such numbers in full.
+
+### For the owner to decide
+- **Should a byte-order mark be skipped at the start of any line?** Two done files that each begin
+  with one are accepted alone, but `cat monday tuesday | edit-orders cover SESSION --done -` is refused
+  at the second file's first line. It says `no step is named '2:'`, with the mark unseen inside the
+  quotes. Joining the files is the only way to give both, since a second `--done` replaces the first.
+- **Should `count` print the classes before it counts the schedules?** This adds to the question
+  above about a limit. If Ann sends ten edits to eight independent readers, over connections that
+  deliver in order, there's one class. `count` had printed nothing when I stopped it at 20 s and 2.5 GB.
