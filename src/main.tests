@@ -453,3 +453,47 @@ test "cover's --partial is in its help, and needs --done" with scenarios {
     expect outcome.stderr.contains("--partial needs --done")
   })
 }
+
+test "the runs of every done file count" with scenarios {
+  with_tool(() => {
+    scenarios.write_file("monday", "a b c\n")
+    scenarios.write_file("tuesday", "c b a\n")
+    expect run_command("cover three --strength 1 --done monday --done tuesday") == printed("")
+  })
+}
+
+test "each done file has its own byte-order mark and last line" with scenarios {
+  command = "cover pair --done monday --done - --done tuesday --partial"
+  with_tool(() => {
+    scenarios.write_file("monday", "\u{feff}1: a1 a2 b1 b2 a1@bob a2@bob b1@ann b2@ann")
+    scenarios.write_file("tuesday", "\u{feff}6: a1 a2 a1@bob a2@bob b1 b2 b1@ann b2@ann\n")
+    expect run_command(command, input: "b1 b1@ann a1 a2 a1@bob a2@bob b2 # crashed\n")
+      == printed_lines([
+        "8: a1 b1 b2 a1@bob b1@ann b2@ann a2 a2@bob",
+        "15: b1 b2 b1@ann a1 a2 a1@bob a2@bob b2@ann",
+        "17: b1 b2 b1@ann b2@ann a1 a2 a1@bob a2@bob",
+        "13: a1 a1@bob b1 b2 b1@ann b2@ann a2 a2@bob",
+      ])
+  })
+}
+
+test "the first done file that's missing or has a bad line is reported" with scenarios {
+  missing = CommandResult { exit_code: 2, stderr: "edit-orders: \"x\": no such file or folder\n" }
+  with_tool(() => {
+    scenarios.write_file("monday", "a b c\nb a c\nb c a\n")
+    scenarios.write_file("tuesday", "c b a\nc c a\n")
+    scenarios.write_file("wednesday", "a x c\n")
+    expect run_command("cover three --done monday --done tuesday --done {each("wednesday", "x")}")
+      == refused("tuesday:2: 'c' happens twice")
+    expect run_command("cover three --done x --done {each("monday", "tuesday")}") == missing
+  })
+}
+
+test "--done may be repeated, as its help says, but not with - twice" with scenarios {
+  with_tool(() => {
+    expect run_command("cover --help").stdout.contains("may be repeated")
+    outcome = run_command("cover three --done - {each("", "--done x")} --done -", input: "a b c\n")
+    expect outcome.exit_code == 2 and outcome.stdout == ""
+    expect outcome.stderr.contains("--done can only be - once")
+  })
+}
