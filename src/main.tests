@@ -1,5 +1,7 @@
 // These tests run the real main on a simulated machine.
+import random
 import server/scenarios { CommandResult, run_command, start_command }
+import ./model { World }
 
 const two_typists: Str = embed "../examples/two-typists.txt"
 
@@ -495,5 +497,34 @@ test "--done may be repeated, as its help says, but not with - twice" with scena
     outcome = run_command("cover three --done - {each("", "--done x")} --done -", input: "a b c\n")
     expect outcome.exit_code == 2 and outcome.stdout == ""
     expect outcome.stderr.contains("--done can only be - once")
+  })
+}
+
+test "done runs give the model's cover, however they're dealt into files" (seed: u64)
+    with scenarios {
+  var rng = random.new(seed), done = List<List<Int>>()
+  world = World(seed)
+  (strength, may_stop_early) = (world.draw_strength(seed), rng.below(2) == 0)
+  for _ in 0..rng.below(6) {
+    whole = world.any_schedule(edit rng)
+    done.push(whole[..if may_stop_early { 1 + rng.below(whole.size) } else { whole.size }])
+  }
+
+  expected = world.cover(strength, done).map(pick => "{model.names(pick)}\n").join("")
+  rng.shuffle(edit done)
+  var texts = List.filled(1 + rng.below(4), List<Text>())
+  for run in done { texts[rng.below(texts.size)].push(model.names(run)) }
+
+  var command = "cover session --no-numbers --strength {strength}"
+  if may_stop_early { command += " --partial" }
+  session = world.file()
+  scenarios.run(main, autostart: false, files: [("session", session)], () => {
+    for at, runs in texts {
+      mark = if rng.below(2) == 0 { "\u{feff}" } else { "" }
+      scenarios.write_file("done{at}", mark + runs.join("\n") + "\n".repeat(rng.below(2)))
+      command += " --done done{at}"
+    }
+
+    expect run_command(command) == printed(expected)
   })
 }
