@@ -26,6 +26,7 @@
 13. The machines' shares of a cover have each of its lines once.
 14. With `--partial`, a done line is accepted exactly when some legal schedule begins that way.
 15. A file that has only whole runs gives the same lines with `--partial` as without it.
+16. Several done files give the same cover as one file with all their runs, in any order.
 
 ## Other rules
 - The session's author chooses whether receiving a message is one of a user's own steps. An arrival
@@ -59,4 +60,6 @@
   machines than lines, some print nothing and exit with 0.
 - In a `--done` file, a line with only a label is a run of no steps, so it needs `--partial`. A run
   may be given twice. A file that isn't UTF-8 is refused as a whole, with no line, as a log is.
+- Each `--done` file is read as if it were the only one, with its own line numbers, byte-order mark
+  and last line. Giving `-` twice is a wrong command line.
 - A session with no races has one empty combination, which any done run has, however short it is.

@@ -80,8 +80,8 @@ cover, by the rule in [NOTES.md](NOTES.md), and it isn't always the smallest one
 | Option | What it does |
 |-|-|
 | `--strength K` | Sets K, which is 2 if it isn't given. |
-| `--done FILE` | Gives runs that were already tested, one log on each line, so that only what they miss is covered. A line may begin with a label such as `7:`, and `-` is standard input. Without `--partial`, the first line that isn't a whole legal schedule is refused. |
-| `--partial` | Lets the runs in `--done`, which it needs, stop early. The first line that no legal schedule begins with is still refused. |
+| `--done FILE` | Gives runs that were already tested, one log on each line, so that only what they miss is covered. A line may begin with a label such as `7:`, and `-` is standard input. It may be repeated, with `-` at most once, and the runs of all its files count. The files are checked in the order given. Without `--partial`, the first line that isn't a whole legal schedule is refused. |
+| `--partial` | Lets the runs in every `--done` file stop early, and needs at least one such file. The first line that no legal schedule begins with is still refused. |
 | `--machine M --machines N` | Prints only that machine's run of the lines. Give every machine the same strength and done runs. |
 | `--no-numbers` | Leaves out the numbers. Use it for a session that's too wide to count. |
 
@@ -180,9 +180,9 @@ These are proved for every session file and log.
 
 - A run that stopped early only counts for the races in which it took both steps. No way of going on
   could have changed those outcomes.
-- If the file is refused, nothing is printed.
+- If a file is refused, nothing is printed.
 
-The next three are proved for the code that parses the file's text. That `cover` gives it the whole
+The next three are proved for the code that parses a file's text. That `cover` gives it each whole
 file and `--partial`, and then uses just the runs that it returns, is only tested.
 
 - The file is accepted exactly when each of its runs is a legal schedule, or with `--partial`, the
@@ -211,7 +211,8 @@ The rest is only tested:
 - That the search for classes keeps no dead ends, which could far outnumber the classes.
 - That a representative is its class's first schedule, and that classes are numbered in that order.
 - That a cover's classes are the very ones that the rule for picking names, in that order.
-- That it's the first bad line of the done runs that's refused.
+- That it's the first bad file of done runs that's refused, at its first bad line.
+- That several done files give the same cover as one file with all their runs, in any order.
 - That `--partial` doesn't change the lines that `cover` prints, if all the done runs are whole.
 
 The tests draw session files with users' names, several sides and arrivals, shuffled lines and

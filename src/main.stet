@@ -49,10 +49,12 @@ data Logged {
 
 data Covering {
   strength: Strength = "2",  // how many outcomes of races to try together
-  done: cli.FileOrDash?,     // runs that were already tested, one on each line
-  partial: Bool,             // accept done runs that stop early, and count them as far as they got
-  no_numbers: Bool,          // leave out the numbers, which a wide session may be too slow to get
-} where not partial or done is not none, "--partial needs --done"
+  done: List<cli.FileOrDash>,  // runs that were already tested, one on each line
+  partial: Bool,  // accept done runs that stop early, and count them as far as they got
+  no_numbers: Bool,  // leave out the numbers, which a wide session may be too slow to get
+}
+  where not partial or not done.is_empty(), "--partial needs --done",
+    done.count(file => file.text() == "-") <= 1, "--done can only be - once"
 
 type Strength = Digits where it.bytes.any(byte => byte != '0'), "must be at least 1"
 
@@ -289,11 +291,25 @@ fn read_runs(session: Session, options: Covering) -> List<List<Step>> {
     every run in result { can_be_logged(session, run, options.partial) }
   }
 
-  file = options.done else return []
-  text = read_log_text(file)
-  log_file.parse_runs(session, text, options.partial) catch mistake {
-    fail refusal(file.text(), mistake)
+  // As many texts are parsed as there are files, and none of their runs is dropped.
+  claim if succeeds {
+    log_file.parse_runs.calls.size == options.done.size
+      and every log_file.parse_runs(_, _, _) returned parsed {
+        every run in parsed { result.has(run) }
+      }
   }
+
+  var runs = List<List<Step>>()
+  for file in options.done {
+    text = read_log_text(file)
+    found = log_file.parse_runs(session, text, options.partial) catch mistake {
+      fail refusal(file.text(), mistake)
+    }
+
+    runs.append(found)
+  }
+
+  runs
 }
 
 spec fn names_line(session: Session, steps: [Step]) -> [u8] {

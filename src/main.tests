@@ -493,7 +493,7 @@ test "the first done file that's missing or has a bad line is reported" with sce
 
 test "--done may be repeated, as its help says, but not with - twice" with scenarios {
   with_tool(() => {
-    expect run_command("cover --help").stdout.contains("may be repeated")
+    expect run_command("cover --help").stdout.contains("can be repeated")
     outcome = run_command("cover three --done - {each("", "--done x")} --done -", input: "a b c\n")
     expect outcome.exit_code == 2 and outcome.stdout == ""
     expect outcome.stderr.contains("--done can only be - once")
