@@ -65,3 +65,18 @@ timeout 20 "$PROGRAM" cover six --no-numbers --done many --partial > rest
 "$PROGRAM" cover six --no-numbers --done short --partial | diff - rest
 cat short rest | timeout 20 "$PROGRAM" cover six --done - --partial > lines
 [ ! -s lines ]
+
+# A team has tested the first 20,000 classes in order, so their runs are much alike.
+"$PROGRAM" list three | head -n 20000 > whole
+timeout 10 "$PROGRAM" cover three --strength 3 --done whole > rest
+[ -s rest ]
+timeout 10 "$PROGRAM" cover three --strength 3 --done whole --done rest > lines
+[ ! -s lines ]
+
+# On a session with 45,000 races, 20,000 runs each stop one step early.
+everyone_edits 'a b c d e f g h i j' 10 > ten
+"$PROGRAM" cover ten --strength 1 --no-numbers | sed 's/ [^ ]*$//' > short
+"$PROGRAM" cover ten --strength 1 --no-numbers --partial --done short > rest
+yes "$(cat short)" | head -n 20000 > many
+timeout 10 "$PROGRAM" cover ten --strength 1 --no-numbers --partial --done many > lines
+diff rest lines
