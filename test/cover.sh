@@ -80,3 +80,21 @@ everyone_edits 'a b c d e f g h i j' 10 > ten
 yes "$(cat short)" | head -n 20000 > many
 timeout 10 "$PROGRAM" cover ten --strength 1 --no-numbers --partial --done many > lines
 diff rest lines
+
+# Many runs are quick, whatever the session's shape, however alike they are and wherever they stop.
+# They give the same cover as one copy of each.
+{ echo user ann: $(seq -f a%g 300); echo user bob: $(seq -f b%g 300); } > long
+for user in $(seq 200); do echo user u$user: s$user; done > crowd
+for case in 'three 3' 'six 2' 'ten 1' 'long 1' 'crowd 1'; do
+  cover="cover ${case% *} --strength ${case#* } --no-numbers"
+  "$PROGRAM" $cover > bare
+  for kinds in 1 3; do
+    for stop in NF 'NF - 1' '1 + int(rand() * NF)'; do
+      yes "$(head -n $kinds bare)" | head -n 10000 | awk "{ NF = $stop; print }" > many
+      sort -u many | timeout 5 "$PROGRAM" $cover --partial --done - > expected &&
+        timeout 5 "$PROGRAM" $cover --partial --done many > lines && cmp -s expected lines ||
+        { echo "$cover is slow or wrong after $kinds kinds of run that stop at $stop"; failed=1; }
+    done
+  done
+done
+[ -z "${failed:-}" ]
