@@ -121,11 +121,12 @@ does. For the same kind of session:
 
 `cover` keeps every combination in memory, so a higher strength soon costs too much, even with few
 classes: 36 races take 18 s and 1.1 GB at strength 5. It goes through those that are left for each
-line and each whole done run. If the strength is at least the number of races, every class is needed,
-and `list` is much quicker.
+line. If the strength is at least the number of races, every class is needed, and `list` is much
+quicker.
 
-`--partial` doesn't count the classes either. For six users with two edits at strength 2, 10,000
-random done runs take 0.1 s if they're whole, and 0.1 to 0.3 s if they all stop early.
+Done runs cost about the same whether they're whole or short, and alike or not. For three users with
+three edits at strength 3, `cover --no-numbers` takes 0.1 to 0.4 s with 20,000 of them. For ten users
+with ten edits at strength 1, it takes 0.3 s and 0.25 GB with 10,000.
 
 ## What's proved, and what's tested
 
@@ -219,4 +220,5 @@ The tests draw session files with users' names, several sides and arrivals, shuf
 deadlocks. Up to 7 steps, they compare the answers with a model that lists every schedule and tries
 every swap, and that picks a cover by following the rule word by word. Up to 14, they compare the
 counts with a formula, and check which swaps keep a number. Up to 70, they compare each message and
-independent pair with the file. Scripts run the built program on very wide and very long sessions.
+independent pair with the file. Scripts run the built program on very wide and very long sessions,
+and with many done runs.

@@ -5,16 +5,9 @@
 // So the first schedule that has some outcomes stands for the lowest-numbered class that has them.
 import ./classes { first_of_class_represents_it, is_representative }
 import ./combinations { Combination, Outcomes, is_combination, is_group }
+import ./done_runs { has_tried, is_covered }
 import ./order { Order, Outcome, has_outcome, has_outcomes, is_dependent, place }
-import ./races { is_outcome }
 import ./session { Session, Step }
-
-// The run took both steps of each outcome, in that order. It may have stopped before some others.
-spec fn has_tried(run: [Step], outcomes: [Outcome]) -> Bool {
-  every outcome in outcomes {
-    run.has(outcome.first) and run.has(outcome.second) and has_outcome(run, outcome)
-  }
-}
 
 // A run is never credited with an outcome that could still have gone the other way, and a whole one
 // is credited with all that it has.
@@ -28,10 +21,6 @@ pub proof fn only_what_happened_counts(
     every outcome in outcomes { is_dependent(session, outcome) }
   claim if has_tried(run, outcomes) { has_outcomes(whole, outcomes) }
   claim has_tried(whole, outcomes) == has_outcomes(whole, outcomes)
-}
-
-spec fn is_covered(runs: [[Step]], outcomes: [Outcome]) -> Bool {
-  any run in runs { has_tried(run, outcomes) }
 }
 
 // The pick has a combination that none of the earlier runs has.
@@ -73,19 +62,7 @@ pub fn picks(session: Session, strength: Int, done: [List<Step>]) -> List<List<S
   claim never panics
   claim terminates
 
-  var left = combinations.all(session, strength)
-  step_count = session.step_count()
-  whole = done.filter(run => run.size == step_count)
-  for at, run in whole {
-    invariant is_left(session, strength, whole[..at], left)
-
-    spec before = left
-    cross_off(edit left, session, run)
-    proof crossing_off_leaves_the_rest(session, strength, whole[..at], run, before, left)
-  }
-
-  cross_off_short(edit left, session, done.filter(run => run.size != step_count))
-
+  var left = done_runs.untried(combinations.all(session, strength), session, done)
   base = Order(session)
   var picked = List<List<Step>>()
   while not left.is_empty() {
@@ -141,89 +118,6 @@ fn cross_off(edit left: List<Combination>, session: Session, run: [Step]) {
   left.retain(combination => not is_in(session, run, places, combination))
 }
 
-// Removes the combinations that any of the runs has tried. Short runs leave nearly all of them, so
-// going through the list once for each run would be slow.
-fn cross_off_short(edit left: List<Combination>, session: Session, runs: [List<Step>]) {
-  proved require session.has_schedule(), session.senders_exist()
-  proved require every run in runs { session.can_begin(run) }
-  proved require every each in left {
-    every outcome in each { is_outcome(session, outcome) }
-  }
-
-  claim left == (old left).filter(each => not is_covered(runs, each))
-  claim never panics
-  claim terminates
-
-  if runs.is_empty() or left.is_empty() { return }
-  index = RunIndex(session, runs)
-  left.retain(combination => not index.covers(session, runs, combination))
-}
-
-// For a list of runs: where each step is in each run, and which runs have each outcome.
-type RunIndex { places: List<List<List<Int>>>, runs_with: Map<Outcome, List<Int>> }
-
-spec fn RunIndex.is_for(self, session: Session, runs: [[Step]]) -> Bool {
-  @places.size == runs.size
-    and (every at, run in runs { are_places(session, run, @places[at]) })
-    and (every outcome: Outcome {
-      if is_outcome(session, outcome) { @runs_with.has(outcome) }
-    })
-    and every outcome, listed in @runs_with { are_runs_with(runs, outcome, listed) }
-}
-
-spec fn are_runs_with(runs: [[Step]], outcome: Outcome, listed: [Int]) -> Bool {
-  every at: Int {
-    listed.has(at) == (0 <= at < runs.size and has_tried(runs[at], [outcome]))
-  }
-}
-
-fn RunIndex.new(session: Session, runs: [List<Step>]) -> RunIndex {
-  proved require session.has_schedule(), session.senders_exist()
-  proved require every run in runs { session.can_begin(run) }
-  claim result.is_for(session, runs)
-  claim never panics
-  claim terminates
-
-  places = runs.map(run => places_in(session, run))
-  var runs_with = Map<Outcome, List<Int>>()
-  for outcome in races.outcomes(session) {
-    runs_with[outcome] = find_runs_with(session, runs, places, outcome)
-  }
-
-  RunIndex { places, runs_with }
-}
-
-fn find_runs_with(
-  session: Session,
-  runs: [List<Step>],
-  places: [List<List<Int>>],
-  outcome: Outcome,
-) -> List<Int> {
-  proved require is_dependent(session, outcome), places.size == runs.size
-  proved require every at, run in runs { are_places(session, run, places[at]) }
-  claim are_runs_with(runs, outcome, result)
-  claim never panics
-  claim terminates
-
-  var found = List<Int>()
-  for at, run in runs {
-    if is_in(session, run, places[at], [outcome]) { found.push(at) }
-  }
-
-  found
-}
-
-// Only looks at the runs that have the rarest of the outcomes.
-fn RunIndex.covers(self, session: Session, runs: [List<Step>], outcomes: [Outcome]) -> Bool {
-  proved require @is_for(session, runs), every outcome in outcomes { is_outcome(session, outcome) }
-  claim result == is_covered(runs, outcomes)
-  claim never panics
-  claim terminates
-
-  rarest = outcomes.min_by(outcome => @runs_with[outcome].size) else return not runs.is_empty()
-  @runs_with[rarest].any(at => is_in(session, runs[at], @places[at], outcomes))
-}
-
 fn is_in(session: Session, run: [Step], places: [List<Int>], outcomes: [Outcome]) -> Bool {
   proved require are_places(session, run, places)
   proved require every outcome in outcomes { is_dependent(session, outcome) }
@@ -265,17 +159,4 @@ spec fn are_places(session: Session, steps: [Step], places: [[Int]]) -> Bool {
     and every step: Step {
       if session.has_step(step) { places[step.lane][step.position] == place(steps, step) }
     }
-}
-
-proof fn crossing_off_leaves_the_rest(
-  session: Session,
-  strength: Int,
-  runs: [[Step]],
-  run: [Step],
-  before: [[Outcome]],
-  left: [[Outcome]],
-) {
-  require is_left(session, strength, runs, before),
-    left == before.filter(each => not has_tried(run, each))
-  claim is_left(session, strength, runs + [run], left)
 }

@@ -1,0 +1,294 @@
+// Finds the combinations that the done runs have tried.
+//
+// There may be very many of both, and runs that are alike or short leave most combinations. So this
+// never goes through the combinations for each run, and it treats whole and short runs alike.
+import bitset { BitSet }
+import ./combinations { Combination }
+import ./order { Outcome, has_outcome, is_dependent, place }
+import ./races { is_outcome }
+import ./session { Session, Step }
+
+// The run took both steps of each outcome, in that order. It may have stopped before some others.
+pub spec fn has_tried(run: [Step], outcomes: [Outcome]) -> Bool {
+  every outcome in outcomes {
+    run.has(outcome.first) and run.has(outcome.second) and has_outcome(run, outcome)
+  }
+}
+
+pub spec fn is_covered(runs: [[Step]], outcomes: [Outcome]) -> Bool {
+  any run in runs { has_tried(run, outcomes) }
+}
+
+// Returns the combinations that none of the runs has tried.
+pub fn untried(
+  take wanted: List<Combination>,
+  session: Session,
+  runs: [List<Step>],
+) -> List<Combination> {
+  proved require session.has_schedule(), session.senders_exist()
+  proved require every run in runs { session.can_begin(run) }
+  proved require every each in wanted {
+    every outcome in each { is_outcome(session, outcome) }
+  }
+
+  claim result == (old wanted).filter(each => not is_covered(runs, each))
+  claim never panics
+  claim terminates
+
+  if runs.is_empty() { return wanted }
+  if wanted.all(each => each.size == 1) {
+    untried_singles(wanted, session, runs)
+  } else {
+    untried_groups(wanted, session, runs)
+  }
+}
+
+// Where each step is in each run: by the step's lane, then its position, then the run's index.
+type Places {
+  all: List<List<List<Int>>>,
+  session: ProofOnly<Session>,
+  runs: ProofOnly<List<List<Step>>>,
+}
+  claim every run in @runs { @session.can_begin(run) }
+  claim are_filled_to(@session, @runs, @all, @runs.size, 0)
+
+const not_taken = -1
+
+// It has the places in the runs before `index`, and those before `at` in that one.
+spec fn are_filled_to(
+  session: Session,
+  runs: [[Step]],
+  all: [[[Int]]],
+  index: Int,
+  at: Int,
+) -> Bool {
+  all.size == session.lanes.size
+    and (every lane, steps in all {
+      steps.size == session.lanes[lane].size and every each in steps { each.size == runs.size }
+    })
+    and every step: Step {
+      if session.has_step(step) {
+        every i, run in runs {
+          all[step.lane][step.position][i]
+            == if run.has(step) and (i < index or (i == index and place(run, step) < at)) {
+              place(run, step)
+            } else {
+              not_taken
+            }
+        }
+      }
+    }
+}
+
+fn Places.new(session: Session, runs: [List<Step>]) -> Places {
+  proved require every run in runs { session.can_begin(run) }
+  claim identical(result.session, session) and result.runs == runs
+  claim never panics
+  claim terminates
+
+  var all = session.lanes.map(lane => List.filled(lane.size, List.filled(runs.size, not_taken)))
+  for index, run in runs {
+    invariant are_filled_to(session, runs, all, index, 0)
+
+    for at, step in run {
+      invariant are_filled_to(session, runs, all, index, at)
+
+      all[step.lane][step.position][index] = at
+    }
+  }
+
+  Places { all, session: proof_only(session), runs: proof_only(runs) }
+}
+
+// Returns true if a run that has two steps in these places took both, in this order.
+fn is_before(first: Int, second: Int) -> Bool { first != not_taken and first < second }
+
+// At strength 1, a session may have too many outcomes to look for each in every run. But a run that
+// took one step before another also took the earlier steps of its lane, so one look settles a lane.
+fn untried_singles(
+  take wanted: List<Combination>,
+  session: Session,
+  runs: [List<Step>],
+) -> List<Combination> {
+  proved require every run in runs { session.can_begin(run) }
+  proved require every each in wanted { each.size == 1 and is_outcome(session, each[0]) }
+  claim result == (old wanted).filter(each => not is_covered(runs, each))
+  claim never panics
+  claim terminates
+
+  places = Places(session, runs)
+  var left = List<Combination>(), known = Map<(Size, Step), Int>()
+  for at, single in take wanted {
+    invariant left == (old wanted)[..at].filter(each => not is_covered(runs, each))
+    invariant every (lane, step), most in known { is_most_before(runs, lane, step, most) }
+
+    (first, second) = (single[0].first, single[0].second)
+    most =
+      known.get_or_insert_by((first.lane, second), () => places.most_before(first.lane, second))
+    prove single == [Outcome { first, second }]
+    if first.position >= most { left.push(single) }
+  }
+
+  left
+}
+
+// Just this many of the lane's steps, from its first, came before the step in some run.
+spec fn is_most_before(runs: [[Step]], lane: Size, second: Step, most: Int) -> Bool {
+  every first: Step {
+    if first.lane == lane {
+      is_covered(runs, [Outcome { first, second }]) == (first.position < most)
+    }
+  }
+}
+
+// Returns the most steps of the lane that any run took before this step.
+fn Places.most_before(self, lane: Size, step: Step) -> Int {
+  proved require lane < @session.lanes.size, @session.has_step(step)
+  claim is_most_before(@runs, lane, step, result)
+  claim never panics
+  claim terminates
+
+  rivals = @all[lane]
+  var most = 0
+  for index, at in @all[step.lane][step.position] {
+    invariant 0 <= most <= rivals.size and is_most_before(@runs[..index], lane, step, most)
+
+    proof earlier_steps_come_first(self, index, lane, step)
+    next = rivals.get(most) else break
+    if is_before(next[index], at) {
+      most = rivals.partition_point(rival => is_before(rival[index], at))
+    }
+
+    prove every i in most..rivals.size { not is_before(rivals[i][index], at) }
+  }
+
+  most
+}
+
+// Keeps the set of runs that have each outcome, and looks for a run that's in all of a
+// combination's sets. Combinations that only differ in their last outcome are neighbors, so they
+// share that work.
+fn untried_groups(
+  take wanted: List<Combination>,
+  session: Session,
+  runs: [List<Step>],
+) -> List<Combination> {
+  proved require session.has_schedule(), session.senders_exist()
+  proved require runs.size > 0, every run in runs { session.can_begin(run) }
+  proved require every each in wanted {
+    every outcome in each { is_outcome(session, outcome) }
+  }
+
+  claim result == (old wanted).filter(each => not is_covered(runs, each))
+  claim never panics
+  claim terminates
+
+  places = Places(session, runs)
+  var runs_with = Map<Outcome, BitSet>()
+  for outcome in races.outcomes(session) { runs_with[outcome] = places.runs_with(outcome) }
+
+  var left = List<Combination>(), start = List<Outcome>()
+  var with_start = runs_with_all(runs, runs_with, start)
+  for at, group in take wanted {
+    invariant left == (old wanted)[..at].filter(each => not is_covered(runs, each))
+    invariant are_runs_with(runs, start, with_start)
+
+    last = group.last() else continue  // Any run has the empty combination.
+    if group[..group.size - 1] != start {
+      start = group[..group.size - 1]
+      with_start = runs_with_all(runs, runs_with, start)
+    }
+
+    prove every run in runs {
+      has_tried(run, group) == (has_tried(run, start) and has_tried(run, [last]))
+    }
+
+    if not with_start.has_any(runs_with[last]) { left.push(group) }
+  }
+
+  left
+}
+
+spec fn are_runs_with(runs: [[Step]], outcomes: [Outcome], found: BitSet) -> Bool {
+  every index: Int {
+    found.has(index) == (0 <= index < runs.size and has_tried(runs[index], outcomes))
+  }
+}
+
+fn Places.runs_with(self, outcome: Outcome) -> BitSet {
+  proved require is_dependent(@session, outcome)
+  claim are_runs_with(@runs, [outcome], result)
+  claim never panics
+  claim terminates
+
+  firsts = @all[outcome.first.lane][outcome.first.position]
+  seconds = @all[outcome.second.lane][outcome.second.position]
+  var found = BitSet.new()
+  for index, first in firsts {
+    invariant are_runs_with(@runs[..index], [outcome], found)
+
+    if is_before(first, seconds[index]) { found.add(index) }
+  }
+
+  found
+}
+
+fn runs_with_all(
+  runs: [List<Step>],
+  runs_with: Map<Outcome, BitSet>,
+  outcomes: [Outcome],
+) -> BitSet {
+  proved require every outcome in outcomes { runs_with.has(outcome) }
+  proved require every outcome, found in runs_with { are_runs_with(runs, [outcome], found) }
+  claim are_runs_with(runs, outcomes, result)
+  claim never panics
+  claim terminates
+
+  var shared = BitSet.new().complement(runs.size)
+  for at, outcome in outcomes {
+    invariant are_runs_with(runs, outcomes[..at], shared)
+
+    shared.retain_all(runs_with[outcome])
+  }
+
+  shared
+}
+
+// In one run, the steps of a lane that came before some step are the lane's first few.
+proof fn earlier_steps_come_first(places: Places, index: Int, lane: Size, second: Step) {
+  require 0 <= index < places.runs.size, lane < places.all.size, places.session.has_step(second)
+
+  spec run = places.runs[index]
+  spec rivals = places.all[lane]
+  spec at = places.all[second.lane][second.position][index]
+  claim every first: Step {
+    if first.lane == lane {
+      has_tried(run, [Outcome { first, second }])
+        == (first.position < rivals.size and is_before(rivals[first.position][index], at))
+    }
+  }
+
+  claim every j in 0..rivals.size {
+    every i in 0..j {
+      if is_before(rivals[j][index], at) { is_before(rivals[i][index], at) }
+    }
+  } by {
+    lanes_are_taken_in_order(places.session, run)
+    prove rivals[j][index] == not_taken or run.has(Step { lane, position: j })
+    prove rivals[j][index] == not_taken or run.has(Step { lane, position: i })
+  }
+
+  lanes_are_taken_in_order(places.session, run)
+}
+
+proof fn lanes_are_taken_in_order(session: Session, run: [Step]) {
+  require session.can_begin(run)
+  claim every step in run { session.has_step(step) }
+  claim every step: Step {
+    every earlier: Step {
+      if run.has(step) and earlier.lane == step.lane and earlier.position < step.position {
+        run.has(earlier) and place(run, earlier) < place(run, step)
+      }
+    }
+  }
+}
