@@ -1,12 +1,7 @@
 # Notes
 
 ## Open questions about the spec
-- What has a done run covered, if it stopped early? The ticket says that `cover --partial` saves
-  pasting in the line from `identify --partial`. But that line has an ending that never ran, and
-  counting it would leave combinations in no printed class and no done run, against rule 11. So a
-  short run only has an outcome if it took both steps, and `cover` may print other lines, or more,
-  than it would after pasting. Should a race also count if the run took just one of its steps? That
-  settles their order, but a bug in it can't show until the other step runs, so for now it doesn't.
+None.
 
 ## Rules that must always hold
 1. No schedule delivers a message before it is sent.

@@ -89,6 +89,11 @@ A run that stopped early only counts as far as it got: it has an outcome if it t
 that order. The rest is still to be covered. Don't paste the line from `identify --partial` in its
 place, since that line's ending never ran, and would count as tested.
 
+**A done line that was cut off in a name is trusted, if what's left names a step that could come
+next.** With steps named `b1` and `b10`, the run `a1 b10` may be cut off as `a1 b1`. `--partial` then
+counts `a1` before `b1` as tested, though it never ran. So remove a line that may have been cut off,
+or at least its last word.
+
 ## Size
 
 Numbers have no limit, and the schedules are counted without being listed. A session with few
