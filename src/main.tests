@@ -528,3 +528,31 @@ test "done runs give the model's cover, however they're dealt into files" (seed:
     expect run_command(command) == printed(expected)
   })
 }
+
+// Returns the session with its lines sorted, which puts all the Anns before the Bobs.
+fn sorted_lines(file: Str) -> Text { file.lines().sorted().join("\n") }
+
+test "twenty separate documents are counted in time when their lines are sorted" with scenarios {
+  users = List.filled_by(20, at => "user ann{at}: a{at}\nuser bob{at}: b{at}\n").join("")
+  sides = List.filled_by(20, at => "ann{at} bob{at}").join(" | ")
+  session = sorted_lines("{users}independent {sides}")
+  scenarios.run(main, autostart: false, files: [("sorted", session)], () => {
+    expect run_command("count sorted")
+      == printed("schedules: 815915283247897734345611269596115894272000000000\nclasses: 1048576\n")
+  })
+}
+
+test "seven copies of the sample are shared out in time when their lines are sorted"
+    with scenarios {
+  (body, _) = two_typists.cut_text("independent")
+  copies = List.filled_by(7, at => body.replace("ann", "ann{at}").replace("bob", "bob{at}"))
+  sides = List.filled_by(7, at => "ann{at} to-ann{at} | bob{at} to-bob{at}").join(" | ")
+  session = sorted_lines("{copies.join("")}independent {sides}")
+  scenarios.run(main, autostart: false, files: [("sorted", session)], () => {
+    expect run_command("shares sorted --machines 3") == printed_lines([
+      "machine 1: 1-426666666",
+      "machine 2: 426666667-853333333",
+      "machine 3: 853333334-1280000000",
+    ])
+  })
+}
