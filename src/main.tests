@@ -556,3 +556,33 @@ test "seven copies of the sample are shared out in time when their lines are sor
     ])
   })
 }
+
+fn nat(number: Int) -> Nat { Nat.from_u64(u64(number)) }
+
+// This would run out of time if the work were the product of the documents' work, and not its sum.
+test "separate documents multiply their counts, in any order of lines" (seed: u64) with scenarios {
+  var rng = random.new(seed), written = List<Text>(), sides = List<Text>()
+  var size = 0, schedules = nat(1), classes = nat(1)
+  for document in 0..40 {
+    world = World.draw(edit rng, 1 + rng.below(5))
+    text = world.file().replace(" s", " d{document}s").replace(" u", " d{document}u")
+    for line in text.lines() { written.push(line) }
+    sides.push(model.names(world.declared()).replace("s", "d{document}s"))
+    classes = classes.mul(nat(world.classes().size))
+
+    // This document's steps may go anywhere among the earlier ones.
+    schedules = schedules.mul(nat(world.schedules().size))
+    for added in 1..=world.size {
+      size += 1
+      schedules = (schedules.mul(nat(size)).div_rem(nat(added)) else panic("it isn't 0")).quotient
+    }
+  }
+
+  written.push("independent {sides.join(" | ")}")
+  rng.shuffle(edit written)
+  session = written.join("\n")
+  scenarios.run(main, autostart: false, files: [("mixed", session)], () => {
+    expect run_command("count mixed") == printed("schedules: {schedules}\nclasses: {classes}\n")
+    expect run_command("shares mixed --machines 1") == printed("machine 1: 1-{classes}\n")
+  })
+}
