@@ -11,7 +11,8 @@ None.
 5. The machines' shares cover every number once.
 6. A log that couldn't have happened is never given a number.
 7. A log that could have happened is always given one. With `--partial`, so is every beginning of one.
-8. The counts of schedules, of classes and of the classes that fit a partial log are exact.
+8. The counts of schedules, of classes and of the classes that fit a partial log are exact, and
+   the same in whatever order a session's lines come.
 9. A session has every step and message in its file, and only the independence that the file states.
 10. A session is refused as a deadlock exactly when it has no legal schedule.
 11. Every combination is in a class that `cover` prints or in a done run, and each printed class has

@@ -112,6 +112,19 @@ nothing caps them. When every edit goes to every other user, over connections th
 users together until the end. Ten users with five edits each, who all report to one last step, are
 too many. `shares --machines 1` then gives the number of classes alone.
 
+*Separate documents* have no user or message that ties them together, and each one's steps are
+independent of all the others'. `count` and `shares` count them one at a time, however their lines
+are mixed: 300 copies of the sample session take 0.1 s. The order of the `user` and `arrivals` lines
+never changes a count, but it still affects the time in two ways:
+
+- `show`, `list`, `identify` and `cover` with numbers search the whole session, since the numbers
+  follow that order. Twenty documents with two editors each take 0.01 s if they're written one after
+  another, and minutes if the lines are sorted.
+- Within a document, it affects `count` and `shares` too. Four users with two edits take four times
+  as long if the lines are sorted. One message or dependent pair is enough to make two documents one.
+
+So keep the lines for steps that affect each other together, such as an editor and its connections.
+
 `races` and `cover --no-numbers` don't count the classes. With numbers, `cover` has to, as `show`
 does. For the same kind of session:
 
@@ -214,6 +227,7 @@ The rest is only tested:
   name.
 - The command line, handing each command the right files, options and count, and the exit codes.
 - The words and line numbers of messages, including the warning that several classes fit a log.
+- That the counts are the same in whatever order a session's lines come.
 - That the search for classes keeps no dead ends, which could far outnumber the classes.
 - That a representative is its class's first schedule, and that classes are numbered in that order.
 - That a cover's classes are the very ones that the rule for picking names, in that order.
@@ -225,5 +239,5 @@ The tests draw session files with users' names, several sides and arrivals, shuf
 deadlocks. Up to 7 steps, they compare the answers with a model that lists every schedule and tries
 every swap, and that picks a cover by following the rule word by word. Up to 14, they compare the
 counts with a formula, and check which swaps keep a number. Up to 70, they compare each message and
-independent pair with the file. Scripts run the built program on very wide and very long sessions,
-and with many done runs.
+independent pair with the file. They also shuffle the lines of forty separate documents together.
+Scripts run the built program on very wide and very long sessions, and with many done runs.

@@ -196,6 +196,17 @@ fn count_paths(session: Session, root: State) -> Map<State, Nat> {
   counts
 }
 
+// Counts the classes of the steps that are left after this progress.
+pub fn count_after(session: Session, take progress: List<Int>) -> Nat {
+  proved require session.is_in_range(progress)
+  claim result.value() == paths(session, Node { progress: old progress, asleep: [] })
+  claim never panics
+  claim terminates
+
+  root = State { progress, asleep: [] }
+  count_paths(session, root)[root]
+}
+
 pub fn Classes.new(take session: Session) -> Classes {
   claim identical(result.session, session)
   claim never panics
@@ -382,8 +393,7 @@ pub fn Classes.candidates(self, beginning: [Step]) -> Candidates fails Violation
   proof runs_stay_in_range(@session, @session.zeros(), beginning)
 
   // Two schedules that begin alike are in one class exactly when swaps connect their endings.
-  root = State { progress, asleep: [] }
-  count = count_paths(@session, root)[root]
+  count = count_after(@session, progress)
   proof paths_count_the_classes(@session, beginning)
   ending = @session.run_on(edit progress)
   proof stopped_run_continues(@session, beginning, ending)

@@ -1,4 +1,5 @@
 import random
+import ./documents { count_classes }
 import ./log_file
 import ./model { World }
 import ./schedules { count_schedules }
@@ -6,7 +7,9 @@ import ./session_file
 
 fn counts(file: Str) -> Text {
   session = session_file.parse(file)
-  "{count_schedules(session)} {Classes(session).count()}"
+  classes = count_classes(session)
+  expect classes == Classes(session).count()
+  "{count_schedules(session)} {classes}"
 }
 
 test counts {
@@ -18,6 +21,8 @@ test counts {
   "user p: a\narrivals: x y z\nmessage a -> x y z" => "6 6"
   "user p: a\nuser q: b\nuser r: c\nindependent a | c" => "6 4"
   "user p: a\nuser q: b\nmessage a -> b\nindependent a | b" => "1 1"
+  "user p: a\nuser q: b\nuser r: c\nindependent a | b" => "6 4"
+  "user o:\nuser p: a\nuser q: b\nuser r: c\nuser s: d\nindependent a c | b d" => "24 4"
 }
 
 // Two users whose steps are named a0, a1 and so on, and b0, b1 and so on.

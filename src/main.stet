@@ -7,6 +7,7 @@ import ./classes {
   Classes, class_count, class_number, is_class_of, is_representative, numbered_schedule,
 }
 import ./cover { is_cover }
+import ./documents { count_classes }
 import ./lines { Mistake }
 import ./log_file { can_be_logged }
 import ./order { Outcome }
@@ -88,7 +89,7 @@ fn print(text: Str) {
   io.with_stdout(add => add(text))
 }
 
-fn count(take session: Session) {
+fn count(session: Session) {
   proved require session.senders_exist()
   claim if succeeds {
     any schedules: Nat {
@@ -106,7 +107,7 @@ fn count(take session: Session) {
   }
 
   schedules = count_schedules(session)
-  print("schedules: {schedules}\nclasses: {Classes(session).count()}\n")
+  print("schedules: {schedules}\nclasses: {count_classes(session)}\n")
 }
 
 // A line such as "7: a1 b1 a2", with a class's number and the names of its representative's steps.
@@ -384,7 +385,7 @@ fn run(command: Command) {
   match command {
     :count(file) => count(read_session(file))
     :show(file, numbers) => show(Classes(read_session(file)), numbers)
-    :shares(file, fleet) => print_shares(Classes(read_session(file)).count(), fleet.machines)
+    :shares(file, fleet) => print_shares(count_classes(read_session(file)), fleet.machines)
     :list(file, part) => list(Classes(read_session(file)), part)
     :identify(file, log, options) => identify(read_session(file), log, options)
     :races(file) => print_races(read_session(file))

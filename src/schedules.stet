@@ -8,9 +8,9 @@ import ./session { Session, Step, advanced, has_happened, steps_left }
 part proofs/interleaving, proofs/tasks
 
 // For a sending lane and a receiving one, the position of the last step that sends.
-type Links = Map<(Size, Size), Size>
+pub type Links = Map<(Size, Size), Size>
 
-spec fn are_links(session: Session, links: Links) -> Bool {
+pub spec fn are_links(session: Session, links: Links) -> Bool {
   has_links_before(session, links, Step { lane: session.lanes.size, position: 0 })
 }
 
@@ -28,7 +28,7 @@ spec fn has_link(links: Links, sender: Step, to: Size) -> Bool {
   links.get((sender.lane, to)) is some(last) and sender.position <= last
 }
 
-fn links_of(session: Session) -> Links {
+pub fn links_of(session: Session) -> Links {
   proved require session.senders_exist()
   claim are_links(session, result)
 
@@ -48,7 +48,7 @@ fn links_of(session: Session) -> Links {
   links
 }
 
-spec fn is_closed(links: Links, progress: [Int], is_inside: [Bool]) -> Bool {
+pub spec fn is_closed(links: Links, progress: [Int], is_inside: [Bool]) -> Bool {
   every (from, to), last in links {
     if progress.get(from) is some(done) and done <= last {
       is_inside.get(from) == is_inside.get(to)
@@ -57,7 +57,7 @@ spec fn is_closed(links: Links, progress: [Int], is_inside: [Bool]) -> Bool {
 }
 
 // Marks the lanes that unsent messages tie to this one, directly or through others.
-fn group_of(links: Links, progress: [Int], lane: Size) -> List<Bool> {
+pub fn group_of(links: Links, progress: [Int], lane: Size) -> List<Bool> {
   proved require lane < progress.size
   proved require every (from, to), _ in links { from < progress.size and to < progress.size }
   claim result.size == progress.size and result[lane]
@@ -143,7 +143,7 @@ fn Plan.new(session: Session, links: Links, progress: [Int]) -> Plan {
 }
 
 // Returns the progress of the lanes inside a group, and of those outside it.
-fn divide(
+pub fn divide(
   session: Session,
   links: Links,
   progress: [Int],

@@ -34,7 +34,7 @@ spec fn continued(session: Session, beginning: [Step], wanted: Int) -> [Step] {
   beginning + unrank(session, node_after(session, beginning), wanted)
 }
 
-proof fn paths_count_the_classes(session: Session, beginning: [Step]) {
+pub proof fn paths_count_the_classes(session: Session, beginning: [Step]) {
   require session.can_run(session.zeros(), beginning)
   claim session.has_class_count(beginning, paths(session, node_after(session, beginning)))
 

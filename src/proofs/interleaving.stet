@@ -131,7 +131,7 @@ proof fn merges_grow(a: Int, b: Int) {
 }
 
 // Each lane's remaining steps are in one of the groups, and neither waits for the other.
-spec fn are_apart(session: Session, whole: [Int], a: [Int], b: [Int]) -> Bool {
+pub spec fn are_apart(session: Session, whole: [Int], a: [Int], b: [Int]) -> Bool {
   session.is_in_range(whole)
     and a.size == whole.size
     and b.size == whole.size
@@ -151,7 +151,7 @@ spec fn waits_only_within(session: Session, whole: [Int], group: [Int]) -> Bool 
   }
 }
 
-proof fn groups_stay_apart(session: Session, whole: [Int], a: [Int], b: [Int], step: Step) {
+pub proof fn groups_stay_apart(session: Session, whole: [Int], a: [Int], b: [Int], step: Step) {
   require are_apart(session, whole, a, b), session.is_ready(a, step)
   claim session.is_ready(whole, step) and not session.is_ready(b, step)
   claim are_apart(session, advanced(whole, step), advanced(a, step), b)

@@ -33,6 +33,10 @@ pub spec fn child(session: Session, node: Node, step: Step) -> Node {
         and session.are_independent(step, other))
   }
 
+  claim every j in 0..result.asleep.size {
+    every i in 0..j { result.asleep[i].lane < result.asleep[j].lane }
+  }
+
   asleep = session.ready_below(node.progress, session.lanes.size).filter(other => {
     (other.lane < step.lane or node.asleep.has(other)) and session.are_independent(step, other)
   })
