@@ -586,3 +586,24 @@ test "separate documents multiply their counts, in any order of lines" (seed: u6
     expect run_command("shares mixed --machines 1") == printed("machine 1: 1-{classes}\n")
   })
 }
+
+// Two users take so many steps each, and no steps are independent.
+fn two_users(steps_each: Size) -> Text {
+  ["a", "b"]
+    .map(user => "user {user}: " + List.filled_by(steps_each, at => "{user}{at}").join(" ") + "\n")
+    .join("")
+}
+
+test "the warning gives a large count of classes in full, as bare digits" with scenarios {
+  session = two_users(120)
+  scenarios.run(main, autostart: false, files: [("long", session)], () => {
+    outcome = run_command("identify long - --partial", input: "a0")
+    expect outcome.stdout.starts_with(
+      "14980834806468210597389004898713869519273365150494152847614332056312102: a0 a1 b0 a2 b1 "
+    )
+
+    fitting = "45451792521804064506602323232289296486516021578233824711223401866647800"
+    expect outcome.stderr
+      == "edit-orders: {fitting} classes fit this log, and this is only one of them\n"
+  })
+}
