@@ -607,3 +607,31 @@ test "the warning gives a large count of classes in full, as bare digits" with s
       == "edit-orders: {fitting} classes fit this log, and this is only one of them\n"
   })
 }
+
+// Two users race once in each round, so there are 2^count classes, with one schedule in each.
+fn rounds(count: Size) -> Text {
+  var ann = "user ann:", bob = "user bob:", messages = ""
+  for round in 0..count {
+    ann += " a{round} sync{round}"
+    bob += " b{round}"
+    messages += "message b{round} -> sync{round}\n"
+    if round > 0 { messages += "message sync{round - 1} -> b{round}\n" }
+  }
+
+  "{ann}\n{bob}\n{messages}"
+}
+
+test "every number is printed in full, on either stream, however long it is" with scenarios {
+  size = each(1, 64, 209, 210, 3321, 3322, 17_000)  // The counts have 1 to 5,118 digits.
+  (session, total) = (rounds(size), nat(2).pow(size))
+  (last, beyond) = (total.decimal(), total.add(nat(1)).decimal())
+  scenarios.run(main, autostart: false, files: [("rounds", session)], () => {
+    expect run_command("count rounds") == printed("schedules: {last}\nclasses: {last}\n")
+    expect run_command("shares rounds --machines 1") == printed("machine 1: 1-{last}\n")
+    expect run_command("show rounds {last}").stdout.starts_with("{last}: b0 a0 sync0")
+    expect run_command("show rounds {beyond}")
+      == refused("there's no class {beyond}: they go from 1 to {last}")
+    expect run_command("identify rounds - --partial", input: "").stderr
+      == "edit-orders: {last} classes fit this log, and this is only one of them\n"
+  })
+}
