@@ -23,6 +23,7 @@ None.
 14. With `--partial`, a done line is accepted exactly when some legal schedule begins that way.
 15. A file that has only whole runs gives the same lines with `--partial` as without it.
 16. Several done files give the same cover as one file with all their runs, in any order.
+17. Every number that's printed is printed in full.
 
 ## Other rules
 - The session's author chooses whether receiving a message is one of a user's own steps. An arrival

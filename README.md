@@ -226,7 +226,8 @@ The rest is only tested:
 - That a malformed `user`, `arrivals` or `independent` line is refused, such as one with an unknown
   name.
 - The command line, handing each command the right files, options and count, and the exit codes.
-- The words and line numbers of messages, including the warning that several classes fit a log.
+- The words and line numbers of messages, including the warning that several classes fit a log, and
+  that the numbers in them are printed in full.
 - That the counts are the same in whatever order a session's lines come.
 - That the search for classes keeps no dead ends, which could far outnumber the classes.
 - That a representative is its class's first schedule, and that classes are numbered in that order.

@@ -221,7 +221,9 @@ fn logged_class(classes: Classes, steps: [Step], options: Logged) -> Nat {
   if not options.partial { return classes.number_of(steps) }
   found = classes.candidates(steps)
   if found.count != Nat.from_u64(1) {
-    Log.line("edit-orders: {found.count} classes fit this log, and this is only one of them")
+    // A log line would quote a long number, and cut off a very long one.
+    digits = system.unquoted_line(found.count.decimal())
+    Log.line("edit-orders: {digits} classes fit this log, and this is only one of them")
   }
 
   found.example

@@ -80,6 +80,8 @@ count=$("$PROGRAM" count rounds | sed -n 's/^classes: //p')
 "$PROGRAM" show rounds "$count" > last
 grep -q ': b1 a1 sync1 b2 a2 sync2 ' last
 cut -d: -f2 last | "$PROGRAM" identify rounds - | diff - last
+"$PROGRAM" identify rounds - --partial < /dev/null > out 2> err
+echo "edit-orders: $count classes fit this log, and this is only one of them" | diff - err
 [ "$("$PROGRAM" races rounds | wc -l)" -eq 18000 ]
 "$PROGRAM" cover rounds --strength 1 > out
 "$PROGRAM" show rounds 1 "$count" | diff - out
