@@ -9,7 +9,7 @@ import ./schedules {
   Links, are_apart, are_links, divide, group_of, groups_stay_apart, is_closed, links_of,
 }
 import ./search { Node, child, moves, paths, paths_before }
-import ./session { Session, Step, has_happened, independence_is_mutual, steps_left }
+import ./session { Session, Step, has_happened, steps_left }
 
 part proofs/multiplying
 
@@ -25,8 +25,7 @@ pub fn count_classes(session: Session) -> Nat {
   // The documents that have been counted are marked as finished.
   var count = Nat.from_u64(1), rest = session.no_progress()
   for lane, infos in session.lanes {
-    invariant session.is_in_range(rest)
-      and every done in 0..lane { rest[done] == session.lanes[done].size }
+    // The counted documents' classes combine freely with those of the rest.
     invariant count.value() * paths(session, awake(rest)) == class_count(session)
 
     if rest[lane] == infos.size { continue }
@@ -57,8 +56,6 @@ fn document_of(session: Session, links: Links, progress: [Int], lane: Size) -> L
 
   var is_inside = group_of(links, progress, lane), is_compared = List.filled(progress.size, false)
   while first_to_compare(is_inside, is_compared) is some(next) {
-    invariant is_inside.size == is_compared.size == progress.size and is_inside[lane]
-    invariant is_closed(links, progress, is_inside)
     invariant every done in 0..progress.size {
       every outside in 0..progress.size {
         if is_compared[done] and not is_inside[outside] {
@@ -71,7 +68,6 @@ fn document_of(session: Session, links: Links, progress: [Int], lane: Size) -> L
 
     spec before = is_inside
     for other in 0..progress.size {
-      invariant is_inside.size == progress.size and is_closed(links, progress, is_inside)
       invariant every each in 0..progress.size {
         is_inside[each]
           or (not before[each] and (each >= other or are_independent_lanes(session, next, each)))
@@ -112,14 +108,6 @@ fn can_swap_lanes(session: Session, lane: Size, other: Size) -> Bool {
   claim result == are_independent_lanes(session, lane, other)
 
   for i in 0..session.lanes[lane].size {
-    invariant every a: Step {
-      every b: Step {
-        if a.lane == lane and a.position < i and b.lane == other and session.has_step(b) {
-          session.are_independent(a, b)
-        }
-      }
-    }
-
     step = Step { lane, position: i }
     for position in 0..session.lanes[other].size {
       invariant every b: Step {

@@ -225,8 +225,6 @@ fn Places.runs_with(self, outcome: Outcome) -> BitSet {
   seconds = @all[outcome.second.lane][outcome.second.position]
   var found = BitSet.new()
   for index, first in firsts {
-    invariant are_runs_with(@runs[..index], [outcome], found)
-
     if is_before(first, seconds[index]) { found.add(index) }
   }
 
@@ -273,22 +271,7 @@ proof fn earlier_steps_come_first(places: Places, index: Int, lane: Size, second
       if is_before(rivals[j][index], at) { is_before(rivals[i][index], at) }
     }
   } by {
-    lanes_are_taken_in_order(places.session, run)
     prove rivals[j][index] == not_taken or run.has(Step { lane, position: j })
     prove rivals[j][index] == not_taken or run.has(Step { lane, position: i })
-  }
-
-  lanes_are_taken_in_order(places.session, run)
-}
-
-proof fn lanes_are_taken_in_order(session: Session, run: [Step]) {
-  require session.can_begin(run)
-  claim every step in run { session.has_step(step) }
-  claim every step: Step {
-    every earlier: Step {
-      if run.has(step) and earlier.lane == step.lane and earlier.position < step.position {
-        run.has(earlier) and place(run, earlier) < place(run, step)
-      }
-    }
   }
 }

@@ -42,12 +42,7 @@ proof fn rising_lists_match(a: [Step], b: [Step]) {
   claim a == b
   decreases a.size
 
-  if a.size > 0 { prove b.has(a[0]) }
-  if b.size > 0 { prove a.has(b[0]) }
-  if a.size > 0 and b.size > 0 {
-    prove a[0] == b[0]
-    rising_lists_match(a[1..], b[1..])
-  }
+  if a.size > 0 and b.size > 0 { rising_lists_match(a[1..], b[1..]) }
 }
 
 proof fn later_branches_stay(session: Session, node: Node, few: Int) {
@@ -62,34 +57,21 @@ proof fn later_branches_stay(session: Session, node: Node, few: Int) {
   decreases few
 
   rising_lists_match(moves(session, later), moves(session, node)[1..])
-  prove moves(session, node).has(moves(session, node)[0])
-  prove not session.is_end(node.progress)
   if few > 1 {
     later_branches_stay(session, node, few - 1)
     step = moves(session, node)[few - 1]
     rising_lists_match(child(session, later, step).asleep, child(session, node, step).asleep)
-    prove child(session, later, step) == child(session, node, step)
   }
 }
 
 proof fn one_path_at_the_end(session: Session, node: Node) {
   require session.is_end(node.progress)
   claim paths(session, node) == 1
-
-  if moves(session, node).size > 0 { prove moves(session, node).has(moves(session, node)[0]) }
 }
 
 proof fn separate_is_mutual(session: Session, whole: Node, a: Node, b: Node) {
   require are_separate(session, whole, a, b)
   claim are_separate(session, whole, b, a)
-
-  prove every x: Step {
-    every y: Step {
-      session.are_independent(x, y) == session.are_independent(y, x)
-    }
-  } by {
-    independence_is_mutual(session, x, y)
-  }
 }
 
 proof fn moves_are_shared_out(session: Session, whole: Node, a: Node, b: Node) {
@@ -116,18 +98,13 @@ proof fn first_branch_keeps_them_separate(session: Session, whole: Node, a: Node
 
   moves_are_shared_out(session, whole, a, b)
   groups_stay_apart(session, whole.progress, a.progress, b.progress, step)
-  prove moves(session, whole).has(moves(session, a)[0])
-  prove moves(session, a)[0] == step
+
+  // Any ready step to the left of the first branch was asleep already.
   prove every other: Step {
     if session.is_ready(whole.progress, other) and other.lane < step.lane {
       whole.asleep.has(other)
     }
-  } by {
-    prove not moves(session, whole).has(other)
   }
-
-  prove sleeps_alike(session, child(session, whole, step), child(session, a, step))
-  prove sleeps_alike(session, child(session, whole, step), b)
 }
 
 proof fn documents_multiply(session: Session, whole: Node, a: Node, b: Node) {
@@ -138,13 +115,12 @@ proof fn documents_multiply(session: Session, whole: Node, a: Node, b: Node) {
   moves_are_shared_out(session, whole, a, b)
   if moves(session, whole).size == 0 {
     if moves(session, a).size > 0 { prove moves(session, whole).has(moves(session, a)[0]) }
-    if moves(session, b).size > 0 { prove moves(session, whole).has(moves(session, b)[0]) }
-    prove session.is_end(whole.progress)
-      == (session.is_end(a.progress) and session.is_end(b.progress))
   } else if moves(session, a).has(moves(session, whole)[0]) {
     first_branch_multiplies(session, whole, a, b)
   } else {
     separate_is_mutual(session, whole, a, b)
+
+    // The first branch is in the other document, and the same argument holds.
     first_branch_multiplies(session, whole, b, a)
   }
 }
@@ -157,7 +133,6 @@ proof fn first_branch_multiplies(session: Session, whole: Node, a: Node, b: Node
   decreases (steps_left(session, whole.progress), moves(session, whole).size, 0)
 
   step = moves(session, whole)[0]
-  prove moves(session, whole).has(step)
   first_branch_keeps_them_separate(session, whole, a, b)
   later_branches_stay(session, whole, moves(session, whole).size)
   later_branches_stay(session, a, moves(session, a).size)
