@@ -97,9 +97,10 @@ or at least its last word.
 ## Size
 
 Numbers have no limit, and the schedules are counted without being listed. A session with few
-classes is numbered quickly, even if it's wide: one edit with 100 independent readers takes 0.2 s.
-Otherwise time and memory grow exponentially with how many steps can be under way at once, and
-nothing caps them. When every edit goes to every other user, over connections that deliver in order:
+classes is numbered quickly, even if it's wide: one edit with 100 independent readers takes 0.2 s,
+though 500 take about a minute. Otherwise time and memory grow exponentially with how many steps can
+be under way at once, and nothing caps them. When every edit goes to every other user, over
+connections that deliver in order:
 
 | Users | Edits each | Classes | `count` takes |
 |-|-|-|-|
