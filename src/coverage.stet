@@ -1,10 +1,13 @@
-// Finds the combinations that the done runs have tried.
+// Says which combinations some runs have tried, and removes those from a list. A run is either a
+// done run, which may have stopped early, or one of a cover's picks, which is always whole.
 //
-// There may be very many of both, and runs that are alike or short leave most combinations. So this
-// never goes through the combinations for each run, and it treats whole and short runs alike.
+// Speed needs two ways to remove them. `untried` takes all the done runs at once. There may be very
+// many, and those that are alike or short leave most combinations, so it can't go through the list
+// for each. `cross_off` takes a single pick, since the next pick depends on what this one leaves.
+// Calling `untried` for each pick would make a cover about 40% slower.
 import bitset { BitSet }
 import ./combinations { Combination }
-import ./order { Outcome, has_outcome, is_dependent, place }
+import ./order { Outcome, has_outcome, has_outcomes, is_dependent, place }
 import ./races { is_outcome }
 import ./session { Session, Step }
 
@@ -19,7 +22,74 @@ pub spec fn is_covered(runs: [[Step]], outcomes: [Outcome]) -> Bool {
   any run in runs { has_tried(run, outcomes) }
 }
 
-// Returns the combinations that none of the runs has tried.
+// A run is never credited with an outcome that could still have gone the other way, and a whole one
+// is credited with all that it has.
+pub proof fn only_what_happened_counts(
+  session: Session,
+  run: [Step],
+  whole: [Step],
+  outcomes: [Outcome],
+) {
+  require session.continues(run, whole),
+    every outcome in outcomes { is_dependent(session, outcome) }
+  claim if has_tried(run, outcomes) { has_outcomes(whole, outcomes) }
+  claim has_tried(whole, outcomes) == has_outcomes(whole, outcomes)
+}
+
+// Removes the combinations that a pick has.
+pub fn cross_off(edit left: List<Combination>, session: Session, pick: [Step]) {
+  proved require session.is_legal(pick)
+  proved require every each in left {
+    every outcome in each { is_dependent(session, outcome) }
+  }
+
+  claim left == (old left).filter(each => not has_tried(pick, each))
+  claim never panics
+  claim terminates
+
+  places = places_in_pick(session, pick)
+  left.retain(combination => not pick_has(session, pick, places, combination))
+}
+
+spec fn are_pick_places(session: Session, pick: [Step], places: [[Int]]) -> Bool {
+  places.size == session.lanes.size
+    and (every lane in 0..places.size { places[lane].size == session.lanes[lane].size })
+    and every step: Step {
+      if session.has_step(step) { places[step.lane][step.position] == place(pick, step) }
+    }
+}
+
+// Returns where each step is in the pick, by its lane and position. That's what `Places` would hold
+// for this one run, but without its index by run, which would slow a cover by over 5%.
+fn places_in_pick(session: Session, pick: [Step]) -> List<List<Int>> {
+  proved require session.is_legal(pick)
+  claim are_pick_places(session, pick, result)
+  claim never panics
+  claim terminates
+
+  var places = session.lanes.map(lane => List.filled(lane.size, 0))
+  for at, step in pick {
+    invariant every each in pick[..at] { places[each.lane][each.position] == place(pick, each) }
+
+    places[step.lane][step.position] = at
+  }
+
+  places
+}
+
+fn pick_has(session: Session, pick: [Step], places: [List<Int>], outcomes: [Outcome]) -> Bool {
+  proved require session.is_legal(pick), are_pick_places(session, pick, places)
+  proved require every outcome in outcomes { is_dependent(session, outcome) }
+  claim result == has_tried(pick, outcomes)
+  claim never panics
+
+  outcomes.all(outcome => {
+    (first, second) = (outcome.first, outcome.second)
+    places[first.lane][first.position] < places[second.lane][second.position]
+  })
+}
+
+// Returns the combinations that none of the runs has tried. It treats whole and short runs alike.
 pub fn untried(
   take wanted: List<Combination>,
   session: Session,
@@ -43,7 +113,8 @@ pub fn untried(
   }
 }
 
-// Where each step is in each run: by the step's lane, then its position, then the run's index.
+// Where each step is in each run: by the step's lane, then its position, then the run's index. It's
+// `not_taken` if the run stopped before that step.
 type Places {
   all: List<List<List<Int>>>,
   session: ProofOnly<Session>,
