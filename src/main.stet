@@ -1,4 +1,4 @@
-// The command line: it reads the files, asks the other modules and prints their answers.
+// The commands: each asks the other modules, and prints their answers.
 import big { Nat }
 import cli
 import io
@@ -6,82 +6,16 @@ import system
 import ./classes {
   Classes, class_count, class_number, is_class_of, is_representative, numbered_schedule,
 }
+import ./command_line { Command, Covering, Digits, Logged, Part }
 import ./cover { is_cover }
 import ./documents { count_classes }
-import ./lines { Mistake }
+import ./input { Refusal, read_done_runs, read_file_or_stdin, read_session, refusal }
 import ./log_file { can_be_logged }
 import ./order { Outcome }
 import ./races
 import ./schedules { count_schedules }
 import ./session { Session, Step }
-import ./session_file
 import ./shares { Machine, boundary, run_of }
-
-// Counts and numbers the truly different orders of a shared editing session.
-type Command =
-  | count(session: cli.File)  // count the legal schedules, and their classes
-  | show(session: cli.File, numbers: Numbers)  // print the schedule that stands for each class
-  | shares(session: cli.File, Fleet)  // divide the numbers among test machines
-  | list(session: cli.File, Part)  // print every class, or one machine's share
-  | identify(session: cli.File, log: cli.FileOrDash, Logged)  // find the class of a logged run
-  | races(session: cli.File)  // print the pairs of steps whose order can vary, and matters
-  | cover(session: cli.File, Covering, Part)  // print a few classes that cover every race
-
-type Numbers = List<Digits> where it.size > 0
-
-// The command line would only read a Nat of up to 5,000 digits, and a count may have more.
-type Digits = Text
-  where not it.is_empty() and it.bytes.all(byte => byte.is_digit()), "must be a whole number"
-
-data Fleet {
-  machines: Machine,  // how many machines there are
-}
-
-data Part {
-  machine: Machine?,   // which machine this is, counting from 1
-  machines: Machine?,  // how many machines there are
-}
-  where (machine is none) == (machines is none), "--machine and --machines go together",
-    (machine else 1) <= (machines else 1), "--machine is above --machines"
-
-data Logged {
-  partial: Bool,  // accept a log that stops early, and print one class that fits it
-}
-
-data Covering {
-  strength: Strength = "2",  // how many outcomes of races to try together
-  done: List<cli.FileOrDash>,  // runs that were already tested, one on each line
-  partial: Bool,  // accept done runs that stop early, and count them as far as they got
-  no_numbers: Bool,  // leave out the numbers, which a wide session may be too slow to get
-}
-  where not partial or not done.is_empty(), "--partial needs --done",
-    done.count(file => file.text() == "-") <= 1, "--done can only be - once"
-
-type Strength = Digits where it.bytes.any(byte => byte != '0'), "must be at least 1"
-
-Command is cli.Cli
-Covering is cli.Cli { strength as "--strength K", done as "--done FILE" }
-
-// What the user gave can't be used. The program prints the message, and exits with 1.
-type Refusal { message: Text }
-
-fn refusal(file_name: Str, mistake: Mistake) -> Refusal {
-  place = if mistake.line is some(line) { "{file_name}:{line}" } else { "{file_name}" }
-  Refusal { message: "{place}: {mistake.message}" }
-}
-
-fn decode(file_name: Str, take bytes: List<u8>) -> Text {
-  bytes.into_text() else fail refusal(file_name, Mistake { message: "it isn't UTF-8" })
-}
-
-fn read_session(file: cli.File) -> Session {
-  text = decode(file.text(), io.read(file.path()))
-  session_file.parse(text) catch mistake { fail refusal(file.text(), mistake) }
-}
-
-fn read_log_text(file: cli.FileOrDash) -> Text {
-  decode(file.text(), io.reader_or_stdin(file.path()).read_all())
-}
 
 fn print(text: Str) {
   claim if succeeds { io.printed() == text.bytes }
@@ -246,7 +180,7 @@ fn identify(take session: Session, file: cli.FileOrDash, options: Logged) {
     }
   }
 
-  text = read_log_text(file)
+  text = read_file_or_stdin(file)
   log = log_file.parse(session, text) catch mistake { fail refusal(file.text(), mistake) }
   classes = Classes(session)
   number = logged_class(classes, log.steps, options) catch violation {
@@ -288,33 +222,6 @@ fn race_text(session: Session, race: Outcome) -> Text {
   "{session.info(race.first).name} {session.info(race.second).name}\n"
 }
 
-fn read_runs(session: Session, options: Covering) -> List<List<Step>> {
-  proved require session.has_schedule(), session.senders_exist(), session.has_distinct_names()
-  claim if succeeds {
-    every run in result { can_be_logged(session, run, options.partial) }
-  }
-
-  // As many texts are parsed as there are files, and none of their runs is dropped.
-  claim if succeeds {
-    log_file.parse_runs.calls.size == options.done.size
-      and every log_file.parse_runs(_, _, _) returned parsed {
-        every run in parsed { result.has(run) }
-      }
-  }
-
-  var runs = List<List<Step>>()
-  for file in options.done {
-    text = read_log_text(file)
-    found = log_file.parse_runs(session, text, options.partial) catch mistake {
-      fail refusal(file.text(), mistake)
-    }
-
-    runs.append(found)
-  }
-
-  runs
-}
-
 spec fn names_line(session: Session, steps: [Step]) -> [u8] {
   steps.map(step => session.name_of(step) else []).join(" ") + "\n"
 }
@@ -338,7 +245,7 @@ fn print_cover(take session: Session, options: Covering, part: Part) {
   spec asked = min(value_of_digits(options.strength, 10), Int.max_value())
   claim if fails Refusal(_) { io.printed() == "" }
   claim if succeeds {
-    any read_runs(_, _) returned done {
+    any read_done_runs(_, _) returned done {
       any cover.picks(_, _, _) returned whole {
         is_cover(session, asked, done, whole)
           and (every pick in whole { is_representative(session, pick) })
@@ -353,7 +260,7 @@ fn print_cover(take session: Session, options: Covering, part: Part) {
 
   // A strength that's too large for an Int is above the number of races, as the largest Int is.
   strength = options.strength.to_int() else Int.max_value()
-  picks = cover.picks(session, strength, read_runs(session, options))
+  picks = cover.picks(session, strength, read_done_runs(session, options))
   prove strength == asked
   share = shares.share_of(picks, part.machine else 1, part.machines else 1)
   if share.is_empty() { return }  // There's no need to count the classes.
