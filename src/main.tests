@@ -109,7 +109,7 @@ test "a list that takes several pages has each number once, as show prints it" w
   session = "user ann: a1 a2 a3 a4 a5 a6\nuser bob: b1 b2 b3 b4 b5 b6"
   scenarios.run(main, autostart: false, files: [("wide", session)], () => {
     listed = run_command("list wide")
-    expect listed.stdout.size > 2 * page_bytes
+    expect listed.stdout.size > 2 * output.page_bytes
     expect listed == run_command("show wide " + List.filled_by(924, at => "{at + 1}").join(" "))
   })
 }
