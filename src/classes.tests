@@ -1,68 +1,8 @@
 import random
-import ./documents { count_classes }
 import ./log_file
 import ./model { World }
-import ./schedules { count_schedules }
+import ./samples { broadcast, larger_world, nat, two_users }
 import ./session_file
-
-fn counts(file: Str) -> Text {
-  session = session_file.parse(file)
-  classes = count_classes(session)
-  expect classes == Classes(session).count()
-  "{count_schedules(session)} {classes}"
-}
-
-test counts {
-  "user p: a"                                      => "1 1"
-  "user p: a b\nuser q: c d"                       => "6 6"
-  "user p: a b\nuser q: c d\nindependent p | q"    => "6 1"
-  "user p: a b\nuser q: c d\nindependent b | d"    => "6 4"
-  "user p: a b\nuser q: c d\nmessage b -> c"       => "1 1"
-  "user p: a\narrivals: x y z\nmessage a -> x y z" => "6 6"
-  "user p: a\nuser q: b\nuser r: c\nindependent a | c" => "6 4"
-  "user p: a\nuser q: b\nmessage a -> b\nindependent a | b" => "1 1"
-  "user p: a\nuser q: b\nuser r: c\nindependent a | b" => "6 4"
-  "user o:\nuser p: a\nuser q: b\nuser r: c\nuser s: d\nindependent a c | b d" => "24 4"
-}
-
-// Two users whose steps are named a0, a1 and so on, and b0, b1 and so on.
-fn two_users(steps_each: Size) -> Text {
-  ["a", "b"]
-    .map(user => "user {user}: " + List.filled_by(steps_each, at => "{user}{at}").join(" ") + "\n")
-    .join("")
-}
-
-test "counts are exact beyond 128 bits" {
-  choose_70_of_140 = "93820969697840041204785894580506297666600"
-  expect counts(two_users(70)) == "{choose_70_of_140} {choose_70_of_140}"
-  expect counts(two_users(70) + "independent a | b") == "{choose_70_of_140} 1"
-}
-
-test "both counts match the model's" (seed: u64) {
-  world = World(seed)
-  expect counts(world.file()) == "{world.schedules().size} {world.classes().size}"
-}
-
-// One edit is sent to readers who can't affect each other.
-fn broadcast(readers: Size) -> Text {
-  got = List.filled_by(readers, at => "got{at}")
-  """
-    user ann: edit
-    arrivals: {got.join(" ")}
-    message edit -> {got.join(" ")}
-    independent {got.join(" | ")}
-    """
-}
-
-test "a session with one class only needs a state for each step, and one for the start" {
-  expect Classes(session_file.parse(broadcast(12))).counts.size == 14
-}
-
-test "the schedules of an edit with 30 readers are counted in time" {
-  expect counts(broadcast(30)) == "265252859812191058636308480000000 1"  // That's 30 factorial.
-}
-
-fn nat(number: Int) -> Nat { Nat.from_u64(u64(number)) }
 
 fn shown(classes: Classes, number: Nat) -> Text {
   classes.session.names(classes.representative(number)).join(" ")
@@ -159,15 +99,9 @@ test "a run that stopped early fits the classes that have a schedule with that b
   }
 }
 
-// Makes up a session that has too many schedules to list.
-fn larger_world(edit rng: random.Rng) -> World { World.draw(edit rng, 8 + rng.below(7)) }
-
-test "a larger session's counts match the model's, before and after each step" (seed: u64) {
+test "in a larger session, as many classes fit each beginning as the model says" (seed: u64) {
   var rng = random.new(seed), known = Map<List<Int>, model.Counts>()
   world = larger_world(edit rng)
-  expected = world.counts_after([], edit known)
-  expect counts(world.file()) == "{expected.schedules} {expected.classes}"
-
   classes = Classes(session_file.parse(world.file()))
   schedule = world.any_schedule(edit rng)
   for size in 1..=world.size {
@@ -192,33 +126,13 @@ test "in a larger session, a swap keeps the number exactly when it's harmless" (
   }
 }
 
+test "a session with one class only needs a state for each step, and one for the start" {
+  expect Classes(session_file.parse(broadcast(12))).counts.size == 14
+}
+
 // So the table has at most one state for each step of each class, however wide the session is.
 test "every state in the table is on the way to some class" (seed: u64) {
   var rng = random.new(seed)
   classes = Classes(session_file.parse(larger_world(edit rng).file()))
   expect classes.counts.count((_, paths_below) => paths_below.is_zero()) == 0
-}
-
-fn factorial(n: Int) -> Nat {
-  var product = nat(1)
-  for factor in 1..=n { product = product.mul(nat(factor)) }
-  product
-}
-
-// This would run out of time if the work were the product of the groups' work, and not its sum.
-test "groups that send each other nothing may be interleaved in any way" (seed: u64) {
-  var rng = random.new(seed), file = "user host: start\n", size = 0
-  var each_alone = nat(1), reorderings = nat(1)
-  for group in 0..10 {
-    world = World.draw(edit rng, 1 + rng.below(5))
-    steps = model.names(world.declared())
-    text = world.file() + "message\tstart -> {steps}\n"
-    file.add(text.replace(" s", " g{group}s").replace(" u", " g{group}u"))
-    size += world.size
-    each_alone = each_alone.mul(nat(world.schedules().size))
-    reorderings = reorderings.mul(factorial(world.size))
-  }
-
-  expect count_schedules(session_file.parse(file)).mul(reorderings)
-    == each_alone.mul(factorial(size))
 }

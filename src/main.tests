@@ -2,6 +2,7 @@
 import random
 import server/scenarios { CommandResult, run_command, start_command }
 import ./model { World }
+import ./samples { nat, two_users }
 
 const two_typists: Str = embed "../examples/two-typists.txt"
 
@@ -557,8 +558,6 @@ test "seven copies of the sample are shared out in time when their lines are sor
   })
 }
 
-fn nat(number: Int) -> Nat { Nat.from_u64(u64(number)) }
-
 // This would run out of time if the work were the product of the documents' work, and not its sum.
 test "separate documents multiply their counts, in any order of lines" (seed: u64) with scenarios {
   var rng = random.new(seed), written = List<Text>(), sides = List<Text>()
@@ -585,13 +584,6 @@ test "separate documents multiply their counts, in any order of lines" (seed: u6
     expect run_command("count mixed") == printed("schedules: {schedules}\nclasses: {classes}\n")
     expect run_command("shares mixed --machines 1") == printed("machine 1: 1-{classes}\n")
   })
-}
-
-// Two users take so many steps each, and no steps are independent.
-fn two_users(steps_each: Size) -> Text {
-  ["a", "b"]
-    .map(user => "user {user}: " + List.filled_by(steps_each, at => "{user}{at}").join(" ") + "\n")
-    .join("")
 }
 
 test "the warning gives a large count of classes in full, as bare digits" with scenarios {
