@@ -11,21 +11,13 @@ fn picked(world: World, strength: Int, done: [List<Int>]) -> List<Text> {
   picks(session, strength, runs).map(pick => session.names(pick).join(" "))
 }
 
-test "the picks are the model's, after any done runs" (seed: u64) {
-  var rng = random.new(seed)
-  world = World(seed)
-  strength = world.draw_strength(seed)
-  done = List.filled(rng.below(4), List<Int>()).map(_ => world.any_schedule(edit rng))
-  expect picked(world, strength, done) == world.cover(strength, done).map(model.names)
-}
-
-test "the picks are the model's, after runs that stop anywhere" (seed: u64) {
+test "the picks are the model's, after whole runs or runs that stop anywhere" (seed: u64) {
   var rng = random.new(seed), done = List<List<Int>>()
   world = World(seed)
-  strength = world.draw_strength(seed)
-  for _ in 0..1 + rng.below(4) {
+  (strength, may_stop_early) = (world.draw_strength(seed), each(false, true))
+  for _ in 0..rng.below(5) {
     whole = world.any_schedule(edit rng)
-    done.push(whole[..rng.below(whole.size + 1)])
+    done.push(whole[..if may_stop_early { rng.below(whole.size + 1) } else { whole.size }])
   }
 
   expect picked(world, strength, done) == world.cover(strength, done).map(model.names)
