@@ -42,21 +42,20 @@ const saving = """
   independent ann to-ann | bob to-bob
   """
 
-// Runs a test's commands on a machine that starts with these files.
-fn with_tool(scene: fn()) {
-  files: List<(Str, [u8])> = [
-    ("small", small),
+const calm = "user ann: a1 a2\nuser bob: b1 b2\nmessage b1 -> a1\nindependent ann | b2\n"
+
+// Runs a test's commands on a machine that has the sessions above, and any files of the test's own.
+fn with_tool(files: [(Str, [u8])] = [], scene: fn()) {
+  sessions: List<(Str, [u8])> = [
     ("typists", two_typists),
+    ("small", small),
     ("three", three),
     ("pair", pair),
     ("saving", saving),
-    ("calm", "user ann: a1 a2\nuser bob: b1 b2\nmessage b1 -> a1\nindependent ann | b2\n"),
-    ("typo", "user ann: a1\nmessage a1 -> b1\n"),
-    ("empty", ""),
-    ("failure.log", "# run 12\nb1\na1\ngot  # it diverged here\na2\n"),
+    ("calm", calm),
   ]
 
-  scenarios.run(main, autostart: false, files: files, scene)
+  scenarios.run(main, autostart: false, files: sessions + files, scene)
 }
 
 fn printed(stdout: Str) -> CommandResult { CommandResult { stdout } }
@@ -108,7 +107,7 @@ test "the machines' lists add up to the whole list" with scenarios {
 
 test "a list that takes several pages has each number once, as show prints it" with scenarios {
   session = "user ann: a1 a2 a3 a4 a5 a6\nuser bob: b1 b2 b3 b4 b5 b6"
-  scenarios.run(main, autostart: false, files: [("wide", session)], () => {
+  with_tool([("wide", session)], () => {
     listed = run_command("list wide")
     expect listed.stdout.size > 2 * output.page_bytes
     expect listed == run_command("show wide " + List.filled_by(924, at => "{at + 1}").join(" "))
@@ -144,7 +143,7 @@ test "a reader that goes away ends the tool with 141" with scenarios {
 }
 
 test "identify reads a log, or a line that show printed, and ignores its label" with scenarios {
-  with_tool(() => {
+  with_tool([("failure.log", "# run 12\nb1\na1\ngot  # it diverged here\na2\n")], () => {
     expect run_command("identify small failure.log") == printed("1: a1 a2 b1 got\n")
     expect run_command("identify small -", input: "a1 got b1 a2") == printed("2: a1 a2 got b1\n")
     expect run_command("identify small -", input: "1: a1 a2 got b1") == printed("2: a1 a2 got b1\n")
@@ -168,7 +167,7 @@ test "--partial accepts a log that stops early, and warns if several classes fit
 
 test "a comment ends at a lone carriage return, in a session and in a log" with scenarios {
   session = "user ann: a\nuser bob: b\n# Bob gets Ann's edit.\rmessage a -> b\n"
-  scenarios.run(main, autostart: false, files: [("mixed", session)], () => {
+  with_tool([("mixed", session)], () => {
     expect run_command("list mixed") == printed("1: a b\n")
     expect run_command("identify mixed - --partial", input: "# run 12\rb\ra\r")
       == refused("-:2: 'b' arrives before 'a' has sent its message")
@@ -194,7 +193,7 @@ test "identify says why a log couldn't have happened" with scenarios {
 }
 
 test "a bad session exits with 1, and a missing file or a bad command with 2" with scenarios {
-  with_tool(() => {
+  with_tool([("typo", "user ann: a1\nmessage a1 -> b1\n"), ("empty", "")], () => {
     expect run_command("count typo") == refused("typo:2: no step or user is named 'b1'")
     expect run_command("count empty") == refused("empty: the session has no steps")
     expect run_command("count x")
@@ -214,8 +213,7 @@ test "races prints a line for each race, and nothing if there are none" with sce
     independent bob | saves
     """
 
-  files: List<(Str, [u8])> = [("replies", replies), ("alone", "user ann: a1 a2"), ("empty", "")]
-  scenarios.run(main, autostart: false, files: files, () => {
+  with_tool([("replies", replies), ("alone", "user ann: a1 a2"), ("empty", "")], () => {
     expect run_command("races replies") == printed("saves reply-arrives\n")
     expect run_command("races alone") == printed("")
     expect run_command("races empty") == refused("empty: the session has no steps")
@@ -263,7 +261,7 @@ test "cover fails as the other commands do" with scenarios {
     "cover three --done missing",
   )
 
-  with_tool(() => {
+  with_tool([("typo", "user ann: a1\nmessage a1 -> b1\n")], () => {
     expect run_command("cover typo") == refused("typo:2: no step or user is named 'b1'")
     outcome = run_command(arguments)
     expect outcome.exit_code == 2 and outcome.stdout == ""
@@ -278,8 +276,7 @@ test "done runs count as earlier picks, and needn't be representatives" with sce
     1: a1 a2 b1 b2 a1@bob a2@bob b1@ann b2@ann
     """
 
-  with_tool(() => {
-    scenarios.write_file("done.txt", done)
+  with_tool([("done.txt", done)], () => {
     expect run_command("cover pair --done done.txt") == printed_lines([
       "6: a1 a2 a1@bob a2@bob b1 b2 b1@ann b2@ann",
       "8: a1 b1 b2 a1@bob b1@ann b2@ann a2 a2@bob",
@@ -314,8 +311,7 @@ table BadRuns | text: Str                     | complaint: Str {
 
 test "the first done run that isn't a legal schedule is refused, with its line" with scenarios {
   runs = each(BadRuns.all)
-  with_tool(() => {
-    scenarios.write_file("done.txt", runs.text)
+  with_tool([("done.txt", runs.text)], () => {
     expect run_command("cover small --done done.txt") == refused("done.txt:{runs.complaint}")
     expect run_command("cover small --done -", input: runs.text) == refused("-:{runs.complaint}")
     expect run_command("cover small --done -", input: [0xff]) == refused("-: it isn't UTF-8")
@@ -359,8 +355,7 @@ test "short and whole done runs may be mixed, but only with --partial" with scen
     1: a1 a2 b1 b2 a1@bob a2@bob b-saves b1@ann b2@ann a-saves
     """
 
-  with_tool(() => {
-    scenarios.write_file("done.txt", done)
+  with_tool([("done.txt", done)], () => {
     expect run_command("cover saving --done done.txt --partial") == printed_lines([
       "6: a1 a2 a1@bob a2@bob b1 b2 b-saves b1@ann b2@ann a-saves",
       "8: a1 b1 b2 a1@bob b1@ann b2@ann a2 a-saves a2@bob b-saves",
@@ -402,8 +397,7 @@ test "runs that stop after their last race can leave nothing to print" with scen
     a1 a1@bob b1 b2 b1@ann b2@ann a2 a2@bob
     """
 
-  with_tool(() => {
-    scenarios.write_file("done.txt", done)
+  with_tool([("done.txt", done)], () => {
     expect run_command("cover saving --done done.txt --partial") == printed("")
   })
 }
@@ -425,8 +419,7 @@ test "with --partial, the first line that no schedule begins with is refused" wi
     ("a1 a1", "2: 'a1' happens twice"),
   )
 
-  with_tool(() => {
-    scenarios.write_file("done.txt", "{short}\n{rest}")
+  with_tool([("done.txt", "{short}\n{rest}")], () => {
     expect run_command("cover saving --done done.txt --partial") == refused("done.txt:{complaint}")
   })
 }
@@ -458,18 +451,19 @@ test "cover's --partial is in its help, and needs --done" with scenarios {
 }
 
 test "the runs of every done file count" with scenarios {
-  with_tool(() => {
-    scenarios.write_file("monday", "a b c\n")
-    scenarios.write_file("tuesday", "c b a\n")
+  with_tool([("monday", "a b c\n"), ("tuesday", "c b a\n")], () => {
     expect run_command("cover three --strength 1 --done monday --done tuesday") == printed("")
   })
 }
 
 test "each done file has its own byte-order mark and last line" with scenarios {
   command = "cover pair --done monday --done - --done tuesday --partial"
-  with_tool(() => {
-    scenarios.write_file("monday", "\u{feff}1: a1 a2 b1 b2 a1@bob a2@bob b1@ann b2@ann")
-    scenarios.write_file("tuesday", "\u{feff}6: a1 a2 a1@bob a2@bob b1 b2 b1@ann b2@ann\n")
+  files: List<(Str, [u8])> = [
+    ("monday", "\u{feff}1: a1 a2 b1 b2 a1@bob a2@bob b1@ann b2@ann"),
+    ("tuesday", "\u{feff}6: a1 a2 a1@bob a2@bob b1 b2 b1@ann b2@ann\n"),
+  ]
+
+  with_tool(files, () => {
     expect run_command(command, input: "b1 b1@ann a1 a2 a1@bob a2@bob b2 # crashed\n")
       == printed_lines([
         "8: a1 b1 b2 a1@bob b1@ann b2@ann a2 a2@bob",
@@ -482,10 +476,13 @@ test "each done file has its own byte-order mark and last line" with scenarios {
 
 test "the first done file that's missing or has a bad line is reported" with scenarios {
   missing = CommandResult { exit_code: 2, stderr: "edit-orders: \"x\": no such file or folder\n" }
-  with_tool(() => {
-    scenarios.write_file("monday", "a b c\nb a c\nb c a\n")
-    scenarios.write_file("tuesday", "c b a\nc c a\n")
-    scenarios.write_file("wednesday", "a x c\n")
+  files: List<(Str, [u8])> = [
+    ("monday", "a b c\nb a c\nb c a\n"),
+    ("tuesday", "c b a\nc c a\n"),
+    ("wednesday", "a x c\n"),
+  ]
+
+  with_tool(files, () => {
     expect run_command("cover three --done monday --done tuesday --done {each("wednesday", "x")}")
       == refused("tuesday:2: 'c' happens twice")
     expect run_command("cover three --done x --done {each("monday", "tuesday")}") == missing
@@ -519,7 +516,7 @@ test "done runs give the model's cover, however they're dealt into files" (seed:
   var command = "cover session --no-numbers --strength {strength}"
   if may_stop_early { command += " --partial" }
   session = world.file()
-  scenarios.run(main, autostart: false, files: [("session", session)], () => {
+  with_tool([("session", session)], () => {
     for at, runs in texts {
       mark = if rng.below(2) == 0 { "\u{feff}" } else { "" }
       scenarios.write_file("done{at}", mark + runs.join("\n") + "\n".repeat(rng.below(2)))
@@ -537,7 +534,7 @@ test "twenty separate documents are counted in time when their lines are sorted"
   users = List.filled_by(20, at => "user ann{at}: a{at}\nuser bob{at}: b{at}\n").join("")
   sides = List.filled_by(20, at => "ann{at} bob{at}").join(" | ")
   session = sorted_lines("{users}independent {sides}")
-  scenarios.run(main, autostart: false, files: [("sorted", session)], () => {
+  with_tool([("sorted", session)], () => {
     expect run_command("count sorted")
       == printed("schedules: 815915283247897734345611269596115894272000000000\nclasses: 1048576\n")
   })
@@ -549,7 +546,7 @@ test "seven copies of the sample are shared out in time when their lines are sor
   copies = List.filled_by(7, at => body.replace("ann", "ann{at}").replace("bob", "bob{at}"))
   sides = List.filled_by(7, at => "ann{at} to-ann{at} | bob{at} to-bob{at}").join(" | ")
   session = sorted_lines("{copies.join("")}independent {sides}")
-  scenarios.run(main, autostart: false, files: [("sorted", session)], () => {
+  with_tool([("sorted", session)], () => {
     expect run_command("shares sorted --machines 3") == printed_lines([
       "machine 1: 1-426666666",
       "machine 2: 426666667-853333333",
@@ -580,7 +577,7 @@ test "separate documents multiply their counts, in any order of lines" (seed: u6
   written.push("independent {sides.join(" | ")}")
   rng.shuffle(edit written)
   session = written.join("\n")
-  scenarios.run(main, autostart: false, files: [("mixed", session)], () => {
+  with_tool([("mixed", session)], () => {
     expect run_command("count mixed") == printed("schedules: {schedules}\nclasses: {classes}\n")
     expect run_command("shares mixed --machines 1") == printed("machine 1: 1-{classes}\n")
   })
@@ -588,7 +585,7 @@ test "separate documents multiply their counts, in any order of lines" (seed: u6
 
 test "the warning gives a large count of classes in full, as bare digits" with scenarios {
   session = two_users(120)
-  scenarios.run(main, autostart: false, files: [("long", session)], () => {
+  with_tool([("long", session)], () => {
     outcome = run_command("identify long - --partial", input: "a0")
     expect outcome.stdout.starts_with(
       "14980834806468210597389004898713869519273365150494152847614332056312102: a0 a1 b0 a2 b1 "
@@ -617,7 +614,7 @@ test "every number is printed in full, on either stream, however long it is" wit
   size = each(1, 64, 209, 210, 3321, 3322, 17_000)  // The counts have 1 to 5,118 digits.
   (session, total) = (rounds(size), nat(2).pow(size))
   (last, beyond) = (total.decimal(), total.add(nat(1)).decimal())
-  scenarios.run(main, autostart: false, files: [("rounds", session)], () => {
+  with_tool([("rounds", session)], () => {
     expect run_command("count rounds") == printed("schedules: {last}\nclasses: {last}\n")
     expect run_command("shares rounds --machines 1") == printed("machine 1: 1-{last}\n")
     expect run_command("show rounds {last}").stdout.starts_with("{last}: b0 a0 sync0")
