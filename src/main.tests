@@ -13,6 +13,16 @@ const small = """
   independent ann | bob got
   """
 
+const readers = """
+  # Ann's edit reaches Bob and Cat in any order.
+  user ann: types saves
+  user bob: bolds
+  user cat: deletes
+  arrivals: at-bob at-cat
+  message types -> at-bob at-cat
+  independent ann | bob at-bob | cat at-cat
+  """
+
 const three = "user ann: a\nuser bob: b\nuser cat: c\n"
 
 const pair = """
@@ -48,6 +58,7 @@ pub fn with_tool(files: [(Str, [u8])] = [], scene: fn()) {
   sessions: List<(Str, [u8])> = [
     ("typists", two_typists),
     ("small", small),
+    ("readers", readers),
     ("three", three),
     ("pair", pair),
     ("saving", saving),
@@ -73,6 +84,21 @@ test "a bad session exits with 1, and a missing file or a bad command with 2" wi
       == CommandResult { exit_code: 2, stderr: "edit-orders: \"x\": no such file or folder\n" }
     expect run_command("count").exit_code == 2
     expect run_command("--help").stdout.contains("usage")
+  })
+}
+
+test "a session that deadlocks is refused, with the steps that wait for each other" with scenarios {
+  session = """
+    user ann: gets-b sends-a
+    user bob: gets-a sends-b
+    message sends-a -> gets-a
+    message sends-b -> gets-b
+    """
+
+  circle = ["gets-b", "sends-b", "gets-a", "sends-a", "gets-b"].join(", which waits for ")
+  with_tool([("stuck", session)], () => {
+    expect run_command("list stuck")
+      == refused("stuck: no schedule can finish, because it needs {circle}")
   })
 }
 

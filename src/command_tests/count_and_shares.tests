@@ -18,6 +18,33 @@ test "shares prints each machine's range" with scenarios {
       == printed("machine 1: 1-6\nmachine 2: 7-13\nmachine 3: 14-20\n")
     expect run_command("shares small --machines 3")
       == printed("machine 1: none\nmachine 2: 1-1\nmachine 3: 2-2\n")
+    expect run_command("shares readers --machines 6") == printed_lines([
+      "machine 1: none",
+      "machine 2: 1-1",
+      "machine 3: 2-2",
+      "machine 4: none",
+      "machine 5: 3-3",
+      "machine 6: 4-4",
+    ])
+  })
+}
+
+test "one dependent pair makes two documents one" with scenarios {
+  session = """
+    # Three documents. Only ann1's and ann2's edits tie two of them together.
+    user ann1: a1
+    user ann2: a2
+    user ann3: a3
+    user bob1: b1
+    user bob2: b2
+    user bob3: b3 c3
+    independent ann1 bob1 ann2 bob2 | ann3 bob3
+    independent ann1 bob1 | bob2
+    independent bob1 | ann2
+    """
+
+  with_tool([("tied", session)], () => {
+    expect run_command("count tied") == printed("schedules: 2520\nclasses: 24\n")
   })
 }
 

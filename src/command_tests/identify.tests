@@ -11,6 +11,17 @@ test "identify reads a log, or a line that show printed, and ignores its label" 
   })
 }
 
+test "a log's comments and blank lines are skipped, but count as lines" with scenarios {
+  log = "1: deletes types  # The label is ignored.\r\nat-bob\r\n\r\nat-cat bolds saves"
+  too_early = "bolds\n# Cat is next.\ndeletes at-cat\ntypes saves at-bob\n"
+  with_tool([("failure.log", log)], () => {
+    expect run_command("identify readers failure.log")
+      == printed("3: types saves deletes at-bob bolds at-cat\n")
+    expect run_command("identify readers -", input: too_early)
+      == refused("-:3: 'at-cat' arrives before 'types' has sent its message")
+  })
+}
+
 table BadLog | text: Str      | complaint: Str {
   unknown    | "a1\na3"       | "-:2: no step is named 'a3'"
   user       | "ann"          | "-:1: no step is named 'ann'"
