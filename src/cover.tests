@@ -5,22 +5,28 @@ import ./model { World }
 import ./races
 import ./session_file
 
-fn picked(world: World, strength: Int, done: [List<Int>]) -> List<Text> {
-  session = session_file.parse(world.file())
-  runs = done.map(run => copy log_file.parse(session, model.names(run)).steps)
-  picks(session, strength, runs).map(pick => session.names(pick).join(" "))
-}
-
-test "the picks are the model's, after whole runs or runs that stop anywhere" (seed: u64) {
+fn check_picks_against_model(seed: u64, may_stop_early: Bool) {
   var rng = random.new(seed), done = List<List<Int>>()
   world = World(seed)
-  (strength, may_stop_early) = (world.draw_strength(seed), each(false, true))
+  strength = world.draw_strength(seed)
   for _ in 0..rng.below(5) {
     whole = world.any_schedule(edit rng)
     done.push(whole[..if may_stop_early { rng.below(whole.size + 1) } else { whole.size }])
   }
 
-  expect picked(world, strength, done) == world.cover(strength, done).map(model.names)
+  session = session_file.parse(world.file())
+  runs = done.map(run => copy log_file.parse(session, model.names(run)).steps)
+  expect picks(session, strength, runs).map(pick => session.names(pick).join(" "))
+    == world.cover(strength, done).map(model.names)
+}
+
+// These are two tests so that each gets a full set of seeds.
+test "the picks are the model's, after whole runs" (seed: u64) {
+  check_picks_against_model(seed, may_stop_early: false)
+}
+
+test "the picks are the model's, after runs that stop anywhere" (seed: u64) {
+  check_picks_against_model(seed, may_stop_early: true)
 }
 
 fn picks_after(file: Str, run: Str) -> Text {
