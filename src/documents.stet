@@ -5,8 +5,8 @@
 // it would visit every combination of their states.
 import big { Nat }
 import ./classes { class_count, count_after, paths_count_the_classes }
-import ./schedules {
-  Links, are_apart, are_links, divide, group_of, groups_stay_apart, is_closed, links_of,
+import ./groups {
+  Links, are_apart, are_links, divide, group_of, groups_stay_apart, links_of, no_link_crosses,
 }
 import ./search { Node, child, moves, paths, paths_before }
 import ./session { Session, Step, has_happened, steps_left }
@@ -44,7 +44,7 @@ pub fn count_classes(session: Session) -> Nat {
 // saves comparing each pair of steps in two long lanes that they tie together.
 fn document_of(session: Session, links: Links, progress: [Int], lane: Size) -> List<Bool> {
   proved require session.is_in_range(progress), are_links(session, links), lane < progress.size
-  claim result.size == progress.size and result[lane] and is_closed(links, progress, result)
+  claim result.size == progress.size and result[lane] and no_link_crosses(links, progress, result)
   claim every inside in 0..result.size {
     every outside in 0..result.size {
       if result[inside] and not result[outside] { are_independent_lanes(session, inside, outside) }

@@ -2,92 +2,11 @@
 // wait for each other, each group is counted alone, which saves visiting all their combinations.
 import big { Nat }
 import ./classes { strict_paths_count_schedules }
-import ./search { Node, child, moves, paths, paths_before }
-import ./session { Session, Step, advanced, has_happened, steps_left }
+import ./groups { Links, are_apart, are_links, divide, group_of, groups_stay_apart, links_of }
+import ./search { Node, child, moves, paths_before }
+import ./session { Session, Step, advanced, steps_left }
 
 part proofs/interleaving, proofs/tasks
-
-// For a sending lane and a receiving one, the position of the last step that sends.
-pub type Links = Map<(Size, Size), Size>
-
-pub spec fn are_links(session: Session, links: Links) -> Bool {
-  has_links_before(session, links, Step { lane: session.lanes.size, position: 0 })
-}
-
-// The links join lanes that exist, and cover the messages that arrive before this place in them.
-spec fn has_links_before(session: Session, links: Links, end: Step) -> Bool {
-  (every (from, to), _ in links { from < session.lanes.size and to < session.lanes.size })
-    and every step: Step {
-      if step.lane < end.lane or (step.lane == end.lane and step.position < end.position) {
-        every sender in session.senders(step) { has_link(links, sender, step.lane) }
-      }
-    }
-}
-
-spec fn has_link(links: Links, sender: Step, to: Size) -> Bool {
-  links.get((sender.lane, to)) is some(last) and sender.position <= last
-}
-
-pub fn links_of(session: Session) -> Links {
-  proved require session.senders_exist()
-  claim are_links(session, result)
-
-  var links = Links()
-  for lane, infos in session.lanes {
-    for position, info in infos {
-      for at, sender in info.senders {
-        invariant has_links_before(session, links, Step { lane, position })
-        invariant every done in info.senders[..at] { has_link(links, done, lane) }
-
-        key = (sender.lane, lane)
-        links[key] = max(links.get(key) else 0, sender.position)
-      }
-    }
-  }
-
-  links
-}
-
-pub spec fn is_closed(links: Links, progress: [Int], is_inside: [Bool]) -> Bool {
-  every (from, to), last in links {
-    if progress.get(from) is some(done) and done <= last {
-      is_inside.get(from) == is_inside.get(to)
-    }
-  }
-}
-
-// Marks the lanes that unsent messages tie to this one, directly or through others.
-pub fn group_of(links: Links, progress: [Int], lane: Size) -> List<Bool> {
-  proved require lane < progress.size
-  proved require every (from, to), _ in links { from < progress.size and to < progress.size }
-  claim result.size == progress.size and result[lane]
-  claim is_closed(links, progress, result)
-  claim never panics
-  claim terminates
-
-  var is_inside = List.filled(progress.size, false)
-  is_inside[lane] = true
-  loop {
-    decreases is_inside.count(inside => not inside)
-
-    spec outside = is_inside.count(inside => not inside)
-    var has_grown = false
-    for (from, to), last in links {
-      invariant is_inside.count(inside => not inside) <= outside - if has_grown { 1 } else { 0 }
-      invariant has_grown or every (a, b), end in links {
-        _rest.has((a, b)) or progress[a] > end or is_inside[a] == is_inside[b]
-      }
-
-      if progress[from] <= last and is_inside[from] != is_inside[to] {
-        is_inside[from] = true
-        is_inside[to] = true
-        has_grown = true
-      }
-    }
-
-    if not has_grown { return is_inside }
-  }
-}
 
 // How the ways to finish from some progress follow from those of its parts. The parts are either
 // what each ready step leads to, or two groups, each with the other's lanes marked as finished.
@@ -140,35 +59,6 @@ fn Plan.new(session: Session, links: Links, progress: [Int]) -> Plan {
   }
 
   Plan { parts, are_groups: false }
-}
-
-// Returns the progress of the lanes inside a group, and of those outside it.
-pub fn divide(
-  session: Session,
-  links: Links,
-  progress: [Int],
-  is_inside: [Bool],
-) -> (List<Int>, List<Int>) {
-  proved require session.is_in_range(progress), is_inside.size == progress.size
-  proved require are_links(session, links), is_closed(links, progress, is_inside)
-  claim are_apart(session, progress, result.0, result.1)
-  claim every lane, flag in is_inside {
-    (if flag { result.0 } else { result.1 })[lane] == progress[lane]
-  }
-
-  inside = List.filled_by(progress.size, lane => if is_inside[lane] {
-    progress[lane]
-  } else {
-    session.lanes[lane].size
-  })
-
-  outside = List.filled_by(progress.size, lane => if is_inside[lane] {
-    session.lanes[lane].size
-  } else {
-    progress[lane]
-  })
-
-  (inside, outside)
 }
 
 type Counts = Map<List<Int>, Nat>

@@ -130,34 +130,6 @@ proof fn merges_grow(a: Int, b: Int) {
   }
 }
 
-// Each lane's remaining steps are in one of the groups, and neither waits for the other.
-pub spec fn are_apart(session: Session, whole: [Int], a: [Int], b: [Int]) -> Bool {
-  session.is_in_range(whole)
-    and a.size == whole.size
-    and b.size == whole.size
-    and (every lane in 0..whole.size {
-      (a[lane] == whole[lane] and b[lane] == session.lanes[lane].size)
-        or (b[lane] == whole[lane] and a[lane] == session.lanes[lane].size)
-    })
-    and waits_only_within(session, whole, a)
-    and waits_only_within(session, whole, b)
-}
-
-spec fn waits_only_within(session: Session, whole: [Int], group: [Int]) -> Bool {
-  every step: Step {
-    every sender in session.senders(step) {
-      has_happened(group, step) or has_happened(group, sender) == has_happened(whole, sender)
-    }
-  }
-}
-
-pub proof fn groups_stay_apart(session: Session, whole: [Int], a: [Int], b: [Int], step: Step) {
-  require are_apart(session, whole, a, b), session.is_ready(a, step)
-  claim session.is_ready(whole, step) and not session.is_ready(b, step)
-  claim are_apart(session, advanced(whole, step), advanced(a, step), b)
-  claim steps_left(session, advanced(a, step)) == steps_left(session, a) - 1
-}
-
 proof fn nothing_is_left_at_the_end(session: Session, progress: [Int]) {
   require session.is_in_range(progress)
   claim (steps_left(session, progress) == 0) == session.is_end(progress)
