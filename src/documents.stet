@@ -40,8 +40,9 @@ pub fn count_classes(session: Session) -> Nat {
   count
 }
 
-// Marks the lanes of the smallest document that has this lane. It follows the messages first, which
-// saves comparing each pair of steps in two long lanes that they tie together.
+// Marks the lanes of the smallest document that has this lane. It starts with the lane's group.
+// Then it compares each marked lane, once, with the unmarked ones, and marks those that depend on
+// it. When every marked lane has been compared, they're independent of all the rest.
 fn document_of(session: Session, links: Links, progress: [Int], lane: Size) -> List<Bool> {
   proved require session.is_in_range(progress), are_links(session, links), lane < progress.size
   claim result.size == progress.size and result[lane] and no_link_crosses(links, progress, result)
@@ -66,25 +67,48 @@ fn document_of(session: Session, links: Links, progress: [Int], lane: Size) -> L
 
     decreases is_compared.count(compared => not compared)
 
-    spec before = is_inside
-    for other in 0..progress.size {
-      invariant every each in 0..progress.size {
-        is_inside[each]
-          or (not before[each] and (each >= other or are_independent_lanes(session, next, each)))
-      }
-
-      if not is_inside[other] and not can_swap_lanes(session, next, other) {
-        group = group_of(links, progress, other)
-        is_inside = List.filled_by(progress.size, each => is_inside[each] or group[each])
-      }
-    }
-
+    mark_dependents(edit is_inside, session, links, progress, next)
     is_compared[next] = true
   }
 
   is_inside
 }
 
+// Marks each lane that has a step which can't swap with one of this lane's. Its whole group is
+// marked with it, which saves comparing each pair of steps in two long lanes that messages tie
+// together.
+fn mark_dependents(
+  edit is_inside: List<Bool>,
+  session: Session,
+  links: Links,
+  progress: [Int],
+  lane: Size,
+) {
+  proved require session.is_in_range(progress), are_links(session, links), lane < progress.size
+  proved require is_inside.size == progress.size, no_link_crosses(links, progress, is_inside)
+  claim is_inside.size == progress.size and no_link_crosses(links, progress, is_inside)
+  claim every each in 0..progress.size {
+    is_inside[each] or (not (old is_inside)[each] and are_independent_lanes(session, lane, each))
+  }
+
+  claim never panics
+  claim terminates
+
+  for other in 0..progress.size {
+    invariant every each in 0..progress.size {
+      is_inside[each]
+        or (not (old is_inside)[each]
+          and (each >= other or are_independent_lanes(session, lane, each)))
+    }
+
+    if not is_inside[other] and not can_swap_lanes(session, lane, other) {
+      group = group_of(links, progress, other)
+      is_inside = List.filled_by(progress.size, each => is_inside[each] or group[each])
+    }
+  }
+}
+
+// Returns a marked lane that hasn't been compared yet.
 fn first_to_compare(is_inside: [Bool], is_compared: [Bool]) -> Size? {
   for lane, inside in is_inside {
     if inside and not is_compared[lane] { return lane }
