@@ -21,7 +21,7 @@ spec fn can_go_together(session: Session, outcomes: [Outcome]) -> Bool {
 }
 
 // So many different outcomes of races, which one legal schedule has together.
-pub spec fn is_group(session: Session, size: Int, outcomes: [Outcome]) -> Bool {
+pub spec fn are_compatible(session: Session, size: Int, outcomes: [Outcome]) -> Bool {
   outcomes.size == size
     and are_ranked(outcomes)
     and (every outcome in outcomes { is_outcome(session, outcome) })
@@ -37,9 +37,9 @@ spec fn settles_every_race(session: Session, outcomes: [Outcome]) -> Bool {
 pub spec fn is_combination(session: Session, strength: Int, outcomes: [Outcome]) -> Bool {
   opaque
 
-  claim if result { is_group(session, outcomes.size, outcomes) }
+  claim if result { are_compatible(session, outcomes.size, outcomes) }
 
-  is_group(session, outcomes.size, outcomes)
+  are_compatible(session, outcomes.size, outcomes)
     and (outcomes.size == strength
       or (outcomes.size < strength and settles_every_race(session, outcomes)))
 }
@@ -60,25 +60,27 @@ pub fn all(session: Session, strength: Int) -> List<Combination> {
   size = min(strength, outcomes.count(races.is_forward))
   var found: List<Combination> = [[]]
   for done in 0..size {
-    // Each round makes the groups one outcome longer, and loses no combination's beginning.
+    // Each round makes the lists one outcome longer, and loses no combination's beginning.
     invariant are_beginnings(session, size, done, found)
 
     found = extended(proof_only(session), order, outcomes, found, proof_only(done), size - done)
   }
 
-  prove every group: Outcomes {
-    is_combination(session, strength, group.all) == is_group(session, size, group.all)
+  prove every chosen: Outcomes {
+    is_combination(session, strength, chosen.all) == are_compatible(session, size, chosen.all)
   } by {
-    combination_has_the_size(session, outcomes, strength, group.all)
+    combination_has_the_size(session, outcomes, strength, chosen.all)
   }
 
   found
 }
 
-// Each is a smaller group, and they have the beginning of every whole one.
+// Each has `done` compatible outcomes, and they have the beginning of every combination.
 spec fn are_beginnings(session: Session, size: Int, done: Int, found: [[Outcome]]) -> Bool {
-  (every start in found { is_group(session, done, start) }) and every whole: Outcomes {
-    if is_group(session, size, whole.all) and 0 <= done <= size { found.has(whole.all[..done]) }
+  (every start in found { are_compatible(session, done, start) }) and every whole: Outcomes {
+    if are_compatible(session, size, whole.all) and 0 <= done <= size {
+      found.has(whole.all[..done])
+    }
   }
 }
 
@@ -101,7 +103,8 @@ fn extended(
   var longer = List<Combination>()
   for at, start in starts {
     invariant every whole: Outcomes {
-      if is_group(session, done + lacking, whole.all) and starts[..at].has(whole.all[..done]) {
+      if are_compatible(session, done + lacking, whole.all)
+          and starts[..at].has(whole.all[..done]) {
         longer.has(whole.all[..done + 1])
       }
     }
@@ -121,10 +124,11 @@ fn ways_on(
   lacking: Int,
 ) -> List<Combination> {
   proved require base.is_for(session), base.admits_all(session), is_every_outcome(session, outcomes)
-  proved require is_group(session, start.size, start), lacking >= 1
-  claim every each in result { is_group(session, start.size + 1, each) }
+  proved require are_compatible(session, start.size, start), lacking >= 1
+  claim every each in result { are_compatible(session, start.size + 1, each) }
   claim every whole: Outcomes {
-    if is_group(session, start.size + lacking, whole.all) and whole.all[..start.size] == start {
+    if are_compatible(session, start.size + lacking, whole.all)
+        and whole.all[..start.size] == start {
       result.has(whole.all[..start.size + 1])
     }
   }
@@ -138,12 +142,13 @@ fn ways_on(
   prove are_allowed(session, order, start, allowed)
   end = hopeful_count(session, order, allowed, lacking)
   longer = allowed[..end].map(next => start + [next])
-  prove every at in 0..end { is_group(session, start.size + 1, longer[at]) } by {
+  prove every at in 0..end { are_compatible(session, start.size + 1, longer[at]) } by {
     allowed_outcome_extends(session, order, start, allowed[at])
   }
 
   prove every whole: Outcomes {
-    if is_group(session, start.size + lacking, whole.all) and whole.all[..start.size] == start {
+    if are_compatible(session, start.size + lacking, whole.all)
+        and whole.all[..start.size] == start {
       longer.has(whole.all[..start.size + 1])
     }
   } by {

@@ -4,7 +4,7 @@
 // of a class's schedules have the same outcomes, and classes are numbered by their first schedules.
 // So the first schedule that has some outcomes stands for the lowest-numbered class that has them.
 import ./classes { first_of_class_represents_it, is_representative }
-import ./combinations { Combination, Outcomes, is_combination, is_group }
+import ./combinations { Combination, Outcomes, are_compatible, is_combination }
 import ./coverage { is_covered }
 import ./order { Order, Outcome, has_outcomes }
 import ./session { Session, Step }
@@ -71,7 +71,7 @@ pub fn picks(session: Session, strength: Int, done: [List<Step>]) -> List<List<S
 // has them all.
 fn next_pick(session: ProofOnly<Session>, base: Order, left: [Combination]) -> List<Step> {
   proved require base.is_for(session), base.admits_all(session), left.size > 0
-  proved require every each in left { is_group(session, each.size, each) }
+  proved require every each in left { are_compatible(session, each.size, each) }
   claim is_representative(session, result)
   claim has_outcomes(result, left[0])
   claim never panics

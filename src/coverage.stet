@@ -109,7 +109,7 @@ pub fn untried(
   if wanted.all(each => each.size == 1) {
     untried_singles(wanted, session, runs)
   } else {
-    untried_groups(wanted, session, runs)
+    untried_of_any_size(wanted, session, runs)
   }
 }
 
@@ -239,7 +239,7 @@ fn Places.most_before(self, lane: Size, step: Step) -> Int {
 // Keeps the set of runs that have each outcome, and looks for a run that's in all of a
 // combination's sets. Combinations that only differ in their last outcome are neighbors, so they
 // share that work.
-fn untried_groups(
+fn untried_of_any_size(
   take wanted: List<Combination>,
   session: Session,
   runs: [List<Step>],
@@ -260,21 +260,21 @@ fn untried_groups(
 
   var left = List<Combination>(), start = List<Outcome>()
   var with_start = runs_with_all(runs, runs_with, start)
-  for at, group in take wanted {
+  for at, combination in take wanted {
     invariant left == (old wanted)[..at].filter(each => not is_covered(runs, each))
     invariant are_runs_with(runs, start, with_start)
 
-    last = group.last() else continue  // Any run has the empty combination.
-    if group[..group.size - 1] != start {
-      start = group[..group.size - 1]
+    last = combination.last() else continue  // Any run has the empty combination.
+    if combination[..combination.size - 1] != start {
+      start = combination[..combination.size - 1]
       with_start = runs_with_all(runs, runs_with, start)
     }
 
     prove every run in runs {
-      has_tried(run, group) == (has_tried(run, start) and has_tried(run, [last]))
+      has_tried(run, combination) == (has_tried(run, start) and has_tried(run, [last]))
     }
 
-    if not with_start.has_any(runs_with[last]) { left.push(group) }
+    if not with_start.has_any(runs_with[last]) { left.push(combination) }
   }
 
   left

@@ -167,21 +167,21 @@ pub data Counts { schedules: Int, classes: Int }
 
 // Counts the ways to finish after some steps, without listing them. A class may begin with any of
 // several ready steps, if those are all independent. So the classes are counted by inclusion and
-// exclusion over such groups, which has nothing in common with the program's search.
+// exclusion over such sets, which has nothing in common with the program's search.
 pub fn World.counts_after(self, done: [Int], edit known: Map<List<Int>, Counts>) -> Counts {
   if done.size == @size { return Counts { schedules: 1, classes: 1 } }
   if known.get(done.sorted()) is some(counts) { return counts }
 
-  var groups: List<List<Int>> = [[]], total = Counts { schedules: 0, classes: 0 }
+  var sets: List<List<Int>> = [[]], total = Counts { schedules: 0, classes: 0 }
   for step in @ready_after(done) {
-    joined = groups.filter(group => group.all(other => @can_swap(step, other)))
-    groups.append(joined.map(group => group + [step]))
+    joined = sets.filter(set => set.all(other => @can_swap(step, other)))
+    sets.append(joined.map(set => set + [step]))
   }
 
-  for group in groups[1..] {
-    rest = @counts_after(done + group, edit known)
-    if group.size == 1 { total.schedules += rest.schedules }
-    total.classes += if group.size % 2 == 1 { rest.classes } else { -rest.classes }
+  for set in sets[1..] {
+    rest = @counts_after(done + set, edit known)
+    if set.size == 1 { total.schedules += rest.schedules }
+    total.classes += if set.size % 2 == 1 { rest.classes } else { -rest.classes }
   }
 
   known[done.sorted()] = total

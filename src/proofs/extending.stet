@@ -27,9 +27,9 @@ spec fn last_chance(order: Order, outcome: Outcome) -> Outcome {
 }
 
 proof fn allowed_outcome_extends(session: Session, order: Order, start: [Outcome], next: Outcome) {
-  require admits_just(session, order, start), is_group(session, start.size, start)
+  require admits_just(session, order, start), are_compatible(session, start.size, start)
   require is_allowed(session, order, start, next)
-  claim is_group(session, start.size + 1, start + [next])
+  claim are_compatible(session, start.size + 1, start + [next])
 
   allowed_outcome_can_happen(session, order, next)
 }
@@ -58,7 +58,7 @@ proof fn next_is_hopeful(
   whole: [Outcome],
 ) {
   require admits_just(session, order, start), are_allowed(session, order, start, allowed)
-  require is_group(session, whole.size, whole),
+  require are_compatible(session, whole.size, whole),
     start.size < whole.size,
     whole[..start.size] == start
   require 0 <= end <= allowed.size
@@ -88,28 +88,28 @@ spec fn forward(outcome: Outcome) -> Outcome {
   if outcome.first.lane < outcome.second.lane { outcome } else { outcome.reversed() }
 }
 
-// A group has at most one outcome of each race, so its size tells whether it settles them all.
+// No two compatible outcomes share a race, so their number tells whether they settle every race.
 proof fn combination_has_the_size(
   session: Session,
   outcomes: [Outcome],
   strength: Int,
-  group: [Outcome],
+  chosen: [Outcome],
 ) {
   require is_every_outcome(session, outcomes)
 
   spec race_count = outcomes.count(outcome => outcome.first.lane < outcome.second.lane)
-  claim is_combination(session, strength, group)
-    == is_group(session, min(strength, race_count), group)
+  claim is_combination(session, strength, chosen)
+    == are_compatible(session, min(strength, race_count), chosen)
 
-  if is_group(session, group.size, group) {
+  if are_compatible(session, chosen.size, chosen) {
     races_are_across_lanes(session)
     each_race = outcomes.filter(outcome => outcome.first.lane < outcome.second.lane)
-    pigeonhole(group, outcome => forward(outcome), each_race)
-    if settles_every_race(session, group) {
-      pigeonhole(each_race, race => if group.has(race) { race } else { race.reversed() }, group)
-    } else if group.size == each_race.size {
+    pigeonhole(chosen, outcome => forward(outcome), each_race)
+    if settles_every_race(session, chosen) {
+      pigeonhole(each_race, race => if chosen.has(race) { race } else { race.reversed() }, chosen)
+    } else if chosen.size == each_race.size {
       prove every race: Outcome {
-        if is_outcome(session, race) { group.has(race) or group.has(race.reversed()) }
+        if is_outcome(session, race) { chosen.has(race) or chosen.has(race.reversed()) }
       }
     }
   }
