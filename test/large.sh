@@ -1,21 +1,10 @@
 #!/bin/sh
 # Runs each command of the built program, $PROGRAM, on a wide session and on a long one.
 set -eu
+. "$(dirname "$0")/sessions.sh"
 
 # Three users make four edits each, and every edit goes to both others over an ordered connection.
-for user in a b c; do
-  echo user $user: $(seq -f "$user%g" 4)
-  side=$user
-  for sender in a b c; do
-    [ $sender != $user ] || continue
-    echo user $sender-$user: $(seq -f "$sender%g@$user" 4)
-    for edit in 1 2 3 4; do echo "message $sender$edit -> $sender$edit@$user"; done
-    side="$side $sender-$user"
-  done
-  sides="${sides:+$sides | }$side"
-done > wide
-echo "independent $sides" >> wide
-
+everyone_edits 'a b c' 4 > wide
 "$PROGRAM" count wide > out
 printf 'schedules: 75582666298780785259315200\nclasses: 3023044929692\n' | diff - out
 

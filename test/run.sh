@@ -1,6 +1,7 @@
 #!/bin/sh
 # Tests the output and exit codes of the built program, $PROGRAM. It runs in an empty folder.
 set -eu
+. "$(dirname "$0")/sessions.sh"
 
 # Runs a command, saves what it prints in the files out and err, and checks its exit code.
 expect_exit() {
@@ -29,7 +30,7 @@ expect_exit 0 "$PROGRAM" --help
 expect_text out usage
 
 # This has about 10^17 classes, so listing them only ends because the output fails.
-{ echo user ann: $(seq -f a%g 30); echo user bob: $(seq -f b%g 30); } > endless
+two_users 30 > endless
 [ "$("$PROGRAM" list endless | head -n 2 | wc -l)" -eq 2 ]
 if [ -e /dev/full ]; then
   for command in list count races 'cover --no-numbers'; do
