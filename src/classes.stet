@@ -11,13 +11,13 @@ import ./session {
   same_beginning_is_ignored, steps_left, stopped_run_decides, strict_classes_count_schedules,
 }
 
-part proofs/counting, proofs/dead_ends, proofs/ending, proofs/numbering
+part proofs/counting, proofs/dead_ends, proofs/numbering, proofs/termination
 
 // `counts` has the number of finished paths below each state that the search can reach. It leaves
 // out the dead ends, which have none, and may outnumber the classes exponentially.
 pub type Classes { pub readonly session: Session, counts: Map<State, Nat> }
   claim are_right(@session, @counts)
-  claim is_counted(@counts, search.root(@session)) and is_closed(@session, @counts)
+  claim is_counted(@counts, search.root(@session)) and are_children_settled(@session, @counts)
 
 spec fn are_right(session: Session, counts: Map<State, Nat>) -> Bool {
   every state, count in counts { count.value() == paths(session, state.node()) }
@@ -32,7 +32,7 @@ spec fn is_settled(session: Session, counts: Map<State, Nat>, node: Node) -> Boo
 }
 
 // Whatever a counted state leads to is counted too, unless it's a dead end.
-spec fn is_closed(session: Session, counts: Map<State, Nat>) -> Bool {
+spec fn are_children_settled(session: Session, counts: Map<State, Nat>) -> Bool {
   every state, _ in counts {
     session.is_in_range(state.progress) and every step in moves(session, state.node()) {
       is_settled(session, counts, child(session, state.node(), step))
@@ -153,7 +153,7 @@ fn is_dead_end(session: Session, parent: State, state: State) -> Bool {
 fn count_paths(session: Session, root: State) -> Map<State, Nat> {
   proved require session.is_in_range(root.progress)
   claim are_right(session, result)
-  claim result.has(root) and is_closed(session, result)
+  claim result.has(root) and are_children_settled(session, result)
   claim never panics
   claim terminates
 
@@ -161,7 +161,7 @@ fn count_paths(session: Session, root: State) -> Map<State, Nat> {
   var stack: List<Frame> = [Frame(session, root)]
   while stack.pop() is some(popped) {
     invariant are_right(session, counts) and every each in stack { each.is_right(session) }
-    invariant is_closed(session, counts)
+    invariant are_children_settled(session, counts)
       and every each in stack { each.is_covered_by(session, counts) }
     invariant if stack.size > 0 { stack[0].state == root } else { counts.has(root) }
     invariant every at in 1..stack.size { stack[at - 1].waits_for(stack[at].state) }

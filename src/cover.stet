@@ -27,7 +27,12 @@ pub spec fn is_cover(session: Session, strength: Int, done: [[Step]], picked: [[
 }
 
 // The list has just the combinations that none of the runs has.
-spec fn is_left(session: Session, strength: Int, runs: [[Step]], left: [[Outcome]]) -> Bool {
+spec fn are_just_the_untried(
+  session: Session,
+  strength: Int,
+  runs: [[Step]],
+  left: [[Outcome]],
+) -> Bool {
   (every each in left {
     is_combination(session, strength, each) and not is_covered(runs, each)
   })
@@ -52,7 +57,7 @@ pub fn picks(session: Session, strength: Int, done: [List<Step>]) -> List<List<S
   base = Order(session)
   var picked = List<List<Step>>()
   while not left.is_empty() {
-    invariant is_left(session, strength, done + picked, left)
+    invariant are_just_the_untried(session, strength, done + picked, left)
     invariant every at, each in picked { is_needed(session, strength, done + picked[..at], each) }
     decreases left.size
 

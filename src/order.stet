@@ -185,7 +185,7 @@ fn pass_on(
   outcome: Outcome,
   needed: [Int],
 ) {
-  proved require session.is_in_range(needed), is_rising(session, lane, outcome, needed)
+  proved require session.is_in_range(needed), clocks_only_grow(session, lane, outcome, needed)
   claim is_passed_on(session, lane, old lane, outcome, needed)
   claim never panics
   claim terminates

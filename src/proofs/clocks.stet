@@ -259,7 +259,7 @@ spec fn is_passed_on(
 
 // Once one of a lane's clocks has either step, so do the later ones. With the first step, a clock
 // has all that it needs.
-spec fn is_rising(session: Session, lane: [[Int]], outcome: Outcome, needed: [Int]) -> Bool {
+spec fn clocks_only_grow(session: Session, lane: [[Int]], outcome: Outcome, needed: [Int]) -> Bool {
   (every clock in lane { session.is_in_range(clock) }) and every j in 0..lane.size {
     every i in 0..=j {
       (not has_happened(lane[i], outcome.second) or has_happened(lane[j], outcome.second))
@@ -295,7 +295,7 @@ pub proof fn later_steps_need_more(session: Session, order: Order, step: Step, o
 
 proof fn lane_is_in_order(session: Session, order: Order, lane: Size, outcome: Outcome) {
   require order.is_sound(session), lane < order.clocks.size
-  claim is_rising(session, order.clocks[lane], outcome, order.clock(outcome.first))
+  claim clocks_only_grow(session, order.clocks[lane], outcome, order.clock(outcome.first))
 
   clocks = order.clocks[lane]
   prove every j in 0..clocks.size {

@@ -37,7 +37,7 @@ spec fn Order.ending(self, session: Session, progress: [Int]) -> [Step] {
 }
 
 // Whatever has happened has all that it needs.
-spec fn Order.is_closed(self, progress: [Int]) -> Bool {
+spec fn Order.has_needs_met(self, progress: [Int]) -> Bool {
   every step: Step {
     every other: Step {
       if has_happened(progress, step) and @needs(step, other) { has_happened(progress, other) }
@@ -134,7 +134,7 @@ proof fn leader_needs_nothing(
   step: Step,
   other: Step,
 ) {
-  require order.is_sound(session), order.is_closed(progress), order.is_kept_from(progress, rest)
+  require order.is_sound(session), order.has_needs_met(progress), order.is_kept_from(progress, rest)
   require session.leads(rest, step)
   claim if order.needs(step, other) { other == step or has_happened(progress, other) }
 
@@ -148,7 +148,7 @@ proof fn leader_needs_nothing(
 }
 
 proof fn leader_is_free(session: Session, order: Order, progress: [Int], rest: [Step], step: Step) {
-  require order.is_sound(session), order.is_closed(progress), order.is_kept_from(progress, rest)
+  require order.is_sound(session), order.has_needs_met(progress), order.is_kept_from(progress, rest)
   require session.is_in_range(progress),
     session.completes(progress, rest),
     session.leads(rest, step)
@@ -172,10 +172,11 @@ proof fn leader_is_free(session: Session, order: Order, progress: [Int], rest: [
 }
 
 proof fn free_step_can_be_taken(session: Session, order: Order, progress: [Int], step: Step) {
-  require order.is_for(session), session.is_in_range(progress), order.is_closed(progress)
+  require order.is_for(session), session.is_in_range(progress), order.has_needs_met(progress)
   require order.is_free(session, progress, step)
   claim session.is_ready(progress, step)
-  claim session.is_in_range(advanced(progress, step)) and order.is_closed(advanced(progress, step))
+  claim session.is_in_range(advanced(progress, step))
+    and order.has_needs_met(advanced(progress, step))
 }
 
 proof fn free_step_keeps_the_order(
@@ -193,7 +194,7 @@ proof fn free_step_keeps_the_order(
 }
 
 proof fn ending_is_right(session: Session, order: Order, progress: [Int]) {
-  require order.is_for(session), session.is_in_range(progress), order.is_closed(progress)
+  require order.is_for(session), session.is_in_range(progress), order.has_needs_met(progress)
 
   spec rest = order.ending(session, progress)
   claim session.completes(progress, rest)

@@ -14,14 +14,16 @@ spec fn are_separate(session: Session, whole: Node, a: Node, b: Node) -> Bool {
   are_apart(session, whole.progress, a.progress, b.progress)
     and (every x: Step {
       every y: Step {
-        if is_left(session, a, x) and is_left(session, b, y) { session.are_independent(x, y) }
+        if is_yet_to_happen(session, a, x) and is_yet_to_happen(session, b, y) {
+          session.are_independent(x, y)
+        }
       }
     })
     and sleeps_alike(session, whole, a)
     and sleeps_alike(session, whole, b)
 }
 
-spec fn is_left(session: Session, node: Node, step: Step) -> Bool {
+spec fn is_yet_to_happen(session: Session, node: Node, step: Step) -> Bool {
   session.has_step(step) and not has_happened(node.progress, step)
 }
 
@@ -31,18 +33,20 @@ spec fn sleeps_alike(session: Session, whole: Node, part: Node) -> Bool {
   }
 }
 
-spec fn is_rising(steps: [Step]) -> Bool {
+spec fn are_in_lane_order(steps: [Step]) -> Bool {
   every j in 0..steps.size {
     every i in 0..j { steps[i].lane < steps[j].lane }
   }
 }
 
-proof fn rising_lists_match(a: [Step], b: [Step]) {
-  require is_rising(a), is_rising(b), every step: Step { a.has(step) == b.has(step) }
+proof fn lists_in_lane_order_match(a: [Step], b: [Step]) {
+  require are_in_lane_order(a),
+    are_in_lane_order(b),
+    every step: Step { a.has(step) == b.has(step) }
   claim a == b
   decreases a.size
 
-  if a.size > 0 and b.size > 0 { rising_lists_match(a[1..], b[1..]) }
+  if a.size > 0 and b.size > 0 { lists_in_lane_order_match(a[1..], b[1..]) }
 }
 
 proof fn later_branches_stay(session: Session, node: Node, few: Int) {
@@ -56,11 +60,11 @@ proof fn later_branches_stay(session: Session, node: Node, few: Int) {
 
   decreases few
 
-  rising_lists_match(moves(session, later), moves(session, node)[1..])
+  lists_in_lane_order_match(moves(session, later), moves(session, node)[1..])
   if few > 1 {
     later_branches_stay(session, node, few - 1)
     step = moves(session, node)[few - 1]
-    rising_lists_match(child(session, later, step).asleep, child(session, node, step).asleep)
+    lists_in_lane_order_match(child(session, later, step).asleep, child(session, node, step).asleep)
   }
 }
 
