@@ -5,10 +5,10 @@ import big { Nat }
 import ./search { Branch, Node, State, are_branches, child, moves, paths, paths_before }
 import ./session {
   Schedule, Schedules, Session, Step, Violation, beginnings_can_run, connected_behind_a_step,
-  connected_lists_look_alike, connected_to_itself, connections_chain, connections_reverse,
-  independence_is_mutual, leader_moves_to_front, legal_means_completes, progress_after,
-  ready_step_can_go_first, advanced, removed, runs_in_turn, runs_stay_in_range,
-  same_beginning_is_ignored, steps_left, stopped_run_decides, strict_classes_count_schedules,
+  connected_lists_look_alike, connections_chain, connections_reverse, leader_moves_to_front,
+  legal_means_completes, progress_after, ready_step_can_go_first, advanced, removed, runs_in_turn,
+  runs_stay_in_range, same_beginning_is_ignored, steps_left, stopped_run_decides,
+  strict_classes_count_schedules,
 }
 
 part proofs/counting, proofs/dead_ends, proofs/numbering, proofs/termination

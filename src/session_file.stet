@@ -3,8 +3,8 @@ import bitset { BitSet }
 import ./file_meaning {
   Declared, are_across, arrival_lanes, declared_lanes, declared_name, declared_user,
   has_declared_steps, has_independence, has_known_keyword, has_messages, has_no_unsent_arrival,
-  is_covered_by, is_message, is_named_in, is_whole_message, keyword_of, message_side, rest_of,
-  says_independent, says_message, user_lane,
+  is_covered_by, is_message, is_named_in, is_whole_message, keyword_of, rest_of, says_independent,
+  says_message, user_lane,
 }
 import ./lines { Line, Mistake }
 import ./session { Session, Step, StepInfo }
