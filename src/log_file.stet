@@ -125,9 +125,7 @@ fn parse_run(
   proof beginnings_can_run(session, log.steps)
   progress = session.replay(log.steps) catch violation { fail log.explain(session, violation) }
   if not may_stop_early and not session.is_finished(progress) {
-    fail line.mistake(
-      "the run stops after {log.steps.size} of {session.step_count()} steps (see --partial)"
-    )
+    fail line.mistake(log.stops_early(session, "run"))
   }
 
   proof runs_can_begin(session, log.steps)
@@ -211,12 +209,14 @@ pub fn StepLog.explain(self, session: Session, violation: Violation) -> Mistake 
     :unsent(at, sender) => {
       @mistake_at(session, at, "arrives before '{session.info(sender).name}' has sent its message")
     }
-    :unfinished => Mistake {
-      message: "the log stops after {@steps.size} of {session.step_count()} steps (see --partial)",
-    }
+    :unfinished => Mistake { message: @stops_early(session, "log") }
   }
 }
 
 fn StepLog.mistake_at(self, session: Session, at: Size, problem: Str) -> Mistake {
   Mistake { line: @line_numbers[at], message: "'{session.info(@steps[at]).name}' {problem}" }
+}
+
+fn StepLog.stops_early(self, session: Session, noun: Str) -> Text {
+  "the {noun} stops after {@steps.size} of {session.step_count()} steps (see --partial)"
 }
