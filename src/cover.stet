@@ -58,6 +58,8 @@ pub fn picks(session: Session, strength: Int, done: [List<Step>]) -> List<List<S
   var picked = List<List<Step>>()
   while not left.is_empty() {
     invariant are_just_the_untried(session, strength, done + picked, left)
+
+    // Each pick so far had a combination that nothing before it had.
     invariant every at, each in picked { is_needed(session, strength, done + picked[..at], each) }
     decreases left.size
 

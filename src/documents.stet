@@ -95,12 +95,6 @@ fn mark_dependents(
   claim terminates
 
   for other in 0..progress.size {
-    invariant every each in 0..progress.size {
-      is_inside[each]
-        or (not (old is_inside)[each]
-          and (each >= other or are_independent_lanes(session, lane, each)))
-    }
-
     if not is_inside[other] and not can_swap_lanes(session, lane, other) {
       group = group_of(links, progress, other)
       is_inside = List.filled_by(progress.size, each => is_inside[each] or group[each])

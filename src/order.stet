@@ -96,10 +96,6 @@ pub fn Order.new(session: Session) -> Order {
 
   var order = lane_order(session)
   for lane, infos in session.lanes {
-    invariant every step: Step {
-      if step.lane < lane { order.has_messages_to(session, step) }
-    }
-
     // Going backwards, a message only has to be passed on as far as the next from the same lane.
     for position, info in reverse infos {
       invariant every step: Step {
@@ -123,9 +119,7 @@ fn Order.add_messages(edit self, session: ProofOnly<Session>, arrival: Step, sen
   claim never panics
   claim terminates
 
-  for at, sender in senders {
-    invariant every earlier in senders[..at] { earlier != arrival and @needs(arrival, earlier) }
-
+  for sender in senders {
     message = Outcome { first: sender, second: arrival }
     proof message_is_allowed(session, self, message)
     @add(session, message)

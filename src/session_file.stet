@@ -62,7 +62,6 @@ pub fn parse(file: Str) -> Session {
   var draft = declare_all(statements)
   for at, line in statements {
     invariant draft.has_lanes(draft.declared) and draft.declared == lanes
-    invariant draft.knows_its_arrivals()
     invariant has_messages(draft.session, lanes, statements[..at])
     invariant has_independence(draft.session, lanes, statements[..at])
 

@@ -135,18 +135,6 @@ proof fn needs_chain(order: Order, a: Step, b: Step, c: Step) {
   claim if order.needs(a, b) and order.needs(b, c) { order.needs(a, c) }
 }
 
-proof fn added_needs(order: Order, earlier: Order, outcome: Outcome, step: Step, other: Step) {
-  require order.adds(earlier, outcome)
-  claim order.needs(step, other)
-    == (earlier.needs(step, other)
-      or (earlier.needs(step, outcome.second) and earlier.needs(outcome.first, other)))
-}
-
-proof fn adding_stays_transitive(order: Order, earlier: Order, outcome: Outcome) {
-  require order.adds(earlier, outcome), earlier.is_transitive()
-  claim order.is_transitive()
-}
-
 proof fn need_is_linked(session: Session, order: Order, step: Step, other: Step) {
   require order.has_links(session), step != other, order.needs(step, other)
   claim order.is_linked(session, step, other)
@@ -171,11 +159,8 @@ proof fn adding_is_sound(session: Session, order: Order, earlier: Order, outcome
   require is_dependent(session, outcome), not earlier.needs(outcome.first, outcome.second)
   claim order.is_sound(session)
 
-  adding_stays_transitive(order, earlier, outcome)
   prove every step: Step {
     if session.has_step(step) { order.needs(step, step) }
-  } by {
-    added_needs(order, earlier, outcome, step, step)
   }
 
   prove every step: Step {

@@ -153,6 +153,7 @@ proof fn groups_multiply(session: Session, whole: [Int], a: [Int], b: [Int]) {
 
   decreases (m + n, session.lanes.size + 1)
 
+  // A group is finished exactly when it has no steps left.
   nothing_is_left_at_the_end(session, a)
   nothing_is_left_at_the_end(session, b)
 
@@ -202,9 +203,10 @@ proof fn groups_are_smaller(session: Session, whole: [Int], a: [Int], b: [Int]) 
   claim steps_left(session, a) < steps_left(session, whole)
   claim steps_left(session, b) < steps_left(session, whole)
 
-  // The groups share out the steps, and neither is empty.
+  // The groups share out the steps.
   prove steps_left(session, whole) == steps_left(session, a) + steps_left(session, b)
 
+  // Neither of them is empty.
   nothing_is_left_at_the_end(session, a)
   nothing_is_left_at_the_end(session, b)
 }

@@ -118,13 +118,13 @@ proof fn documents_multiply(session: Session, whole: Node, a: Node, b: Node) {
 
   moves_are_shared_out(session, whole, a, b)
   if moves(session, whole).size == 0 {
+    // With no branch in the whole, a document has none either.
     if moves(session, a).size > 0 { prove moves(session, whole).has(moves(session, a)[0]) }
   } else if moves(session, a).has(moves(session, whole)[0]) {
     first_branch_multiplies(session, whole, a, b)
   } else {
-    separate_is_mutual(session, whole, a, b)
-
     // The first branch is in the other document, and the same argument holds.
+    separate_is_mutual(session, whole, a, b)
     first_branch_multiplies(session, whole, b, a)
   }
 }

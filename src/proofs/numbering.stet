@@ -69,8 +69,6 @@ proof fn rest_fits_a_branch(session: Session, node: Node, rest: [Step]) {
   leader_moves_to_front(session, rest, step)
   connected_lists_look_alike(session, rest, [step] + tail, node.progress, step)
   prove every other in child(session, node, step).asleep { not session.leads(tail, other) } by {
-    prove child(session, node, step).asleep.has(other)
-
     // It was asleep already, or it's a branch further left. Either way, it doesn't lead the rest.
     prove not session.leads(rest, other)
     connected_lists_look_alike(session, rest, [step] + tail, node.progress, other)
@@ -144,9 +142,7 @@ proof fn equal_ranks_connect(session: Session, node: Node, a: [Step], b: [Step])
     rest_fits_a_branch(session, node, b)
 
     // Both lists are in one branch, so its step leads both, and what's left of them is connected.
-    prove first_leader(session, node, a) == first_leader(session, node, b) by {
-      earlier_branch_ranks_lower(session, node, b, a)
-    }
+    prove first_leader(session, node, a) == first_leader(session, node, b)
 
     step = moves(session, node)[first_leader(session, node, a)]
     equal_ranks_connect(session, child(session, node, step), removed(a, step), removed(b, step))
